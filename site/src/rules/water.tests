@@ -1,0 +1,71 @@
+import ./crypt { Wall }
+
+// The chambers are 4, 6 and 12 bays wide.
+fn three_chambers(first_top: Height, second_top: Height, total: Buckets = 10_000) -> Water {
+  walls: List<Wall> = [
+    Wall { at: 4, top: first_top, arch: brim },
+    Wall { at: 10, top: second_top, arch: brim },
+  ]
+  Water(Crypt { walls, grates: [0] }, total)
+}
+
+fn pour_until(edit water: Water, used: Int) {
+  while water.total - water.cistern < used { _ = water.pour() }
+}
+
+test "water fills each chamber, spills into the next, and then rises in all of them" {
+  var water = three_chambers(30, 10)
+  pour_until(edit water, 120)
+  expect water.levels == [30, 0, 0]
+  pour_until(edit water, 120 + 60 + 24)
+  expect water.levels == [30, 10, 2]
+  pour_until(edit water, 120 + 18 * 15)
+  expect water.levels == [30, 15, 15]
+  pour_until(edit water, 22 * 40)
+  expect water.levels == [40, 40, 40]
+  expect (water.cistern, water.in_crypt(), water.drain) == (9120, 880, 0)
+}
+
+test "chambers drain together only until their wall comes out of the water" {
+  var water = three_chambers(10, 30)
+  pour_until(edit water, 22 * 40)
+  for _ in 0..20 { _ = water.sink(0) }
+  expect water.levels == [20, 20, 30]
+  for _ in 0..50 { _ = water.sink(0) }
+  expect water.levels == [0, 10, 30]
+  expect water.drain == 880 - 60 - 360
+}
+
+test "a full crypt overflows into the drain" {
+  var water = three_chambers(10, 30)
+  pour_until(edit water, 10_000)
+  expect water.levels == [240, 240, 240] and water.drain == 10_000 - 22 * 240
+}
+
+test "dregs that can't make an inch run to the drain" {
+  var water = three_chambers(10, 30, total: 11)
+  pour_until(edit water, 11)
+  expect water.levels == [2, 0, 0] and water.drain == 3
+  expect water.pour() == 0
+}
+
+type Move = pour(inches: u8) | sink(chamber: u8, inches: u8)
+
+test "any moves keep the total, and leave no water heaped over a wall" (
+  first_top: Height,
+  second_top: Height,
+  moves: List<Move>,
+) {
+  var water = three_chambers(first_top, second_top)
+  for move in moves {
+    match move {
+      :pour(inches) => for _ in 0..inches { _ = water.pour() }
+      :sink(chamber, inches) => for _ in 0..inches { _ = water.sink(chamber % 3) }
+    }
+
+    [a, b, c] = water.levels else panic("there are three chambers")
+    expect water.cistern + 4 * a + 6 * b + 12 * c + water.drain == 10_000
+    expect a == b or max(a, b) <= first_top
+    expect b == c or max(b, c) <= second_top
+  }
+}
