@@ -1,0 +1,56 @@
+import ./crypt { Wall }
+
+// A barrel can cross the wall while the level is from 53 to `arch` - 17.
+fn one_wall(arch: crypt.Height, cistern: Buckets = 6000) -> Game {
+  Game(Level {
+    name: "Test",
+    hint: "",
+    crypt: Crypt { walls: [Wall { at: 10, top: 30, arch }], grates: [0, 1] },
+    cistern,
+    barrels: [100, 40],
+  })
+}
+
+fn run(edit game: Game, ticks: Int, is_sluice_open: Bool) {
+  for _ in 0..ticks { game.tick(is_sluice_open) }
+}
+
+test "the sluice lets in 480 buckets a second, and a wet grate lets out 60" {
+  var game = one_wall(100)
+  run(edit game, 30, true)
+  expect game.water.levels == [24, 0] and game.water.cistern == 6000 - 240
+  run(edit game, 60, false)
+  expect game.water.levels == [18, 0] and game.water.drain == 60
+}
+
+test "quick taps move water at the same rates" {
+  var game = one_wall(100)
+  for tick in 0..60 { game.tick(tick % 2 == 0) }
+  expect game.water.cistern == 6000 - 240 and game.water.drain == 30
+}
+
+test "waiting in a dry crypt doesn't make it drain faster afterward" {
+  var game = one_wall(100)
+  run(edit game, 600, false)
+  run(edit game, 30, true)
+  run(edit game, 60, false)
+  expect game.water.drain == 60
+}
+
+test "the game is over when the cistern is empty, and then nothing moves" {
+  var game = one_wall(100)
+  run(edit game, 750, true)
+  expect game.is_over() and not game.is_won() and game.barrels == [462, 414]
+  ended = game
+  run(edit game, 3000, false)
+  expect game == ended
+}
+
+test "the game is won when the last barrel reaches the door" {
+  var game = one_wall(240)
+  run(edit game, 400, true)
+  run(edit game, 570, false)
+  expect game.delivered() == 1 and not game.is_over()
+  run(edit game, 60, false)
+  expect game.is_won() and game.is_over()
+}
