@@ -40,7 +40,11 @@ pub fn Game.is_won(self) -> Bool { @delivered() == @barrels.size }
 
 pub fn Game.is_over(self) -> Bool { @is_won() or @water.cistern == 0 }
 
-pub fn Game.motion(self, barrel: Int) -> Motion { barrels.motion(@water, @barrels, barrel) }
+// A barrel in a queue counts as drifting if the head of its queue is.
+pub fn Game.motion(self, barrel: Int) -> Motion {
+  motion = barrels.motion(@water, @barrels, barrel)
+  if motion == :queued and @motion(barrel - 1) == :drifting { :drifting } else { motion }
+}
 
 pub fn Game.tick(edit self, is_sluice_open: Bool) {
   claim @water.total == old @water.total and @water.crypt == old @water.crypt

@@ -1,0 +1,60 @@
+// The cellarer is a simple player. He knows which wall needs attention, and he can play a whole
+// game, which shows that a crypt can be cleared.
+import ./barrels
+import ./game { Game, Level, ticks_per_second }
+
+// He moves his hand at most five times a second, so a person can do whatever he does.
+const reaction_ticks = ticks_per_second / 5
+
+// He keeps this many inches of water in hand, so that it doesn't ebb too far while he isn't
+// looking.
+const margin = 3
+
+const patience_ticks = 300 * ticks_per_second
+
+pub type Cellarer { is_holding: Bool = false, ticks: Int = 0 }
+
+pub fn Cellarer.new() -> Cellarer { Cellarer {} }
+
+// Says whether he holds the sluice open for the next tick.
+pub fn Cellarer.decide(edit self, game: Game) -> Bool {
+  if @ticks % reaction_ticks == 0 { @is_holding = wants_water(game) }
+  @ticks += 1
+  @is_holding
+}
+
+fn wants_water(game: Game) -> Bool {
+  chamber = chamber_to_tend(game)
+  needed = game.water.crypt.walls.get(chamber).map(wall => barrels.lowest_level(wall))
+  game.water.levels[chamber] < (needed else (barrels.draft + 1)) + margin
+}
+
+// Picks the chamber whose barrels should leave it next. He stays with a wall while barrels are
+// getting over it, and otherwise goes back for the stragglers.
+pub fn chamber_to_tend(game: Game) -> Int {
+  last_chamber = game.water.crypt.walls.size
+  chambers = game.barrels.map(x => chamber_to_leave(game, x))
+  for barrel, chamber in reverse chambers {
+    is_clear = chamber < last_chamber and barrels.passage(game.water, chamber) == :clear
+    if is_clear and game.motion(barrel) == :drifting { return chamber }
+  }
+
+  for barrel, chamber in reverse chambers {
+    is_first_in_chamber = barrel == 0 or chambers[barrel - 1] != chamber
+    if is_first_in_chamber and game.motion(barrel) != :queued { return chamber }
+  }
+
+  last_chamber
+}
+
+// A barrel hasn't left a chamber until all of it is past the wall.
+fn chamber_to_leave(game: Game, x: Int) -> Int {
+  game.water.crypt.walls.count(wall => wall.x() + barrels.reach <= x)
+}
+
+// Returns the game as it ended, or as it stood when he gave up.
+pub fn play(level: Level) -> Game {
+  var game = Game(level), cellarer = Cellarer()
+  while not game.is_over() and cellarer.ticks < patience_ticks { game.tick(cellarer.decide(game)) }
+  game
+}

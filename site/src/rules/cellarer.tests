@@ -1,0 +1,22 @@
+import ./crypt { Crypt, Wall }
+
+// The first wall, at 250, is clear from 123 to 183. The second, at 500, is clear from 53 to 83.
+fn flooded_to(level: Int, take places: List<barrels.Place>) -> Game {
+  walls: List<Wall> = [Wall { at: 5, top: 100, arch: 200 }, Wall { at: 10, top: 30, arch: 100 }]
+  crypt = Crypt { walls, grates: [0, 1, 2] }
+  var game = Game(Level { name: "Test", hint: "", crypt, cistern: 9000, barrels: places })
+  while game.water.levels[1] < level { game.tick(true) }
+  game
+}
+
+test "he starts with the barrel that has furthest to go" {
+  expect chamber_to_tend(flooded_to(0, [450, 100])) == 0
+  expect chamber_to_tend(flooded_to(0, [700, 450])) == 1
+  expect chamber_to_tend(flooded_to(0, [700])) == 2
+}
+
+test "he stops a rising flood to let a barrel under a low arch" {
+  game = flooded_to(60, [450, 100])
+  expect chamber_to_tend(game) == 1 and not wants_water(game)
+  expect wants_water(flooded_to(60, [100]))
+}
