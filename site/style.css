@@ -52,3 +52,37 @@ h1 {
   width: 100%;
   height: 100%;
 }
+
+.handle {
+  cursor: pointer;
+  touch-action: none;
+  user-select: none;
+  -webkit-user-select: none;
+  -webkit-touch-callout: none;
+  -webkit-tap-highlight-color: transparent;
+}
+
+main > footer {
+  display: grid;
+  grid-template-columns: 1fr auto 1fr;
+  align-items: center;
+  gap: 12px 32px;
+}
+
+#sluice {
+  width: 15rem;
+  height: 58px;
+  border: 0;
+  border-radius: 12px;
+  background: linear-gradient(#f6cf82, #d9973a);
+  box-shadow: 0 4px 0 #7d5118;
+  color: #2b1a06;
+  font-size: 1.3rem;
+  font-weight: 700;
+}
+
+#sluice[aria-pressed="true"] {
+  background: linear-gradient(#a5e4f2, #48a9c9);
+  box-shadow: 0 1px 0 #1a5878, 0 0 26px #48a9c977;
+  translate: 0 3px;
+}

@@ -1,7 +1,57 @@
-import test_tabs { css, open_tab }
+import test_tabs { css, wait }
+import ./helpers { buckets, hold_for, is_flooding, open_game }
 
-test "the page opens on a crypt" with test_tabs {
-  tab = open_tab("/")
-  expect tab.texts(css("h1")) == ["Barrels in the Crypt"]
+with test_tabs
+
+test "the page opens on a dry crypt, and waits" {
+  tab = open_game()
+  wait(2s)
+  expect buckets(tab) == [6000, 0, 0, 6000]
+  expect tab.texts(css(".deliveries dd")) == ["0 of 3"]
   expect tab.color_at(css("#backdrop"), 600.0, 400.0).a == 255
+}
+
+test "holding floods the crypt, and letting go drains it" {
+  tab = open_game()
+
+  // A second's flood is 480 buckets, rounded up to whole inches of a chamber that takes 11.
+  hold_for(tab, 1s)
+  expect buckets(tab) == [5516, 484, 0, 6000]
+  wait(2s)
+  expect buckets(tab) == [5516, 363, 121, 6000]
+}
+
+test "a press that strays off the button still ends when it's let go" {
+  tab = open_game()
+  tab.hover("Hold to flood")
+  tab.pointer_down()
+  tab.point_at(css("h1"), 5.0, 5.0)
+  expect is_flooding(tab)
+  tab.pointer_up()
+  expect not is_flooding(tab)
+}
+
+test "the sluice stays open until the last key or finger lets go" {
+  tab = open_game()
+  tab.finger_down(css("#crypt"), 300.0, 300.0)
+  tab.finger_down(css("#crypt"), 500.0, 300.0, finger: 2)
+  tab.press("space")
+  tab.finger_up()
+  expect is_flooding(tab)
+  tab.cancel_touch()
+  expect not is_flooding(tab)
+}
+
+test "leaving the page shuts the sluice and pauses, and the next hold carries on" {
+  tab = open_game()
+  tab.key_down("space")
+  wait(1s)
+  tab.hide()
+  tab.show()
+  tab.key_repeat("space")
+  wait(2s)
+  expect buckets(tab) == [5516, 484, 0, 6000]
+  tab.key_up("space")
+  hold_for(tab, 1s)
+  expect buckets(tab) == [5032, 968, 0, 6000]
 }

@@ -1,10 +1,15 @@
 // The canvas, and what keeps it painted.
 import browser
+import ./controls { Handle }
 import ./picture/brush { Pen }
+import ./picture/casks
+import ./picture/flood
 import ./picture/frame
+import ./picture/scene { Scene, Tide }
 import ./picture/stonework
 import ./picture/yard
-import ./rules/crypt { Crypt }
+import ./rules/game { Game }
+import ./session
 
 // This is how many of a canvas's pixels there are to each unit of the picture.
 var sharpness = best_sharpness()
@@ -34,19 +39,53 @@ fn blank(canvas: HTMLCanvasElement) -> Pen? {
   pen
 }
 
-fn paint_backdrop(canvas: HTMLCanvasElement, crypt: Crypt) {
+// The masonry has a canvas of its own, so that it needn't be laid again for every frame.
+task paint_backdrop {
+  restart on session.level, @sharpness
+
+  await next_draw()
+  canvas = document.element("canvas#backdrop")
   pen = blank(canvas) else return
-  stonework.draw(pen, crypt)
+  stonework.draw(pen, session.level.crypt)
   yard.draw(pen)
 }
 
-pub view Stage(crypt: Crypt) {
-  <div class="stage">
-    <canvas
-      id="backdrop"
-      aria-hidden="true"
-      key={@sharpness.to_fixed(3)}
-      on.mount={paint_backdrop(element, crypt)}
-    ></canvas>
-  </div>
+fn tide() -> Tide {
+  if session.phase != :playing { return :still }
+  if session.is_flooding { :flooding } else { :ebbing }
+}
+
+fn animate(canvas: HTMLCanvasElement) {
+  var scene = Scene {}
+  var last_frame = await Window.next_frame()
+  loop {
+    if blank(canvas) is some(pen) { paint(pen, session.game, scene) }
+    now = await Window.next_frame()
+    scene.advance((now - last_frame) / 1000.0, tide())
+    last_frame = now
+  }
+}
+
+fn paint(pen: Pen, game: Game, scene: Scene) {
+  casks.draw(pen, game, scene)
+  flood.draw(pen, game.water, scene)
+
+  // A second coat keeps the barrels easy to see under water.
+  pen.global_alpha = 0.45
+  casks.draw(pen, game, scene)
+  pen.global_alpha = 1
+}
+
+pub view Stage() {
+  <Handle>
+    <div class="stage">
+      <canvas id="backdrop" aria-hidden="true"></canvas>
+      <canvas
+        id="crypt"
+        role="img"
+        aria-label="The crypt, seen from the side"
+        on.mount={await animate(element)}
+      ></canvas>
+    </div>
+  </Handle>
 }

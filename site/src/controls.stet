@@ -1,0 +1,40 @@
+// The ways to hold the sluice open.
+import ./session
+
+pub fn press_key(event: KeyEvent) {
+  if event.key != " " and event.key != "ArrowUp" { return }
+  event.prevent_default()
+
+  // A key that's still down from before doesn't start a game, or end a pause.
+  if not event.repeat { session.hold(:key(event.key)) }
+}
+
+pub fn release_key(event: KeyEvent) { session.release(:key(event.key)) }
+
+// Pressing anywhere on this holds the sluice open.
+pub view Handle(children: view()) {
+  <div
+    class="handle"
+    on.pointerdown={if event.button == 0 { session.hold(:pointer(event.id)) }}
+    // This keeps hold of a pointer that strays outside, so that its release is heard.
+    on.pointermove={}
+    on.pointerup={session.release(:pointer(event.id))}
+    on.pointercancel={session.release(:pointer(event.id))}
+    on.contextmenu={event.prevent_default()}
+  >
+    children()
+  </div>
+}
+
+pub view SluiceButton() {
+  <Handle>
+    <button
+      id="sluice"
+      class="primary"
+      aria-pressed={session.is_flooding}
+      on.keydown.enter={if not event.repeat { session.hold(:key(event.key)) }}
+    >
+      "Hold to flood"
+    </button>
+  </Handle>
+}

@@ -1,0 +1,32 @@
+import test_tabs { BrowserTab, TestColor, css, open_tab, wait }
+import ./picture/frame
+
+// Five frames a second is enough for the game to keep time, and is quick to test.
+pub fn open_game() -> BrowserTab {
+  tab = open_tab("/")
+  tab.set_frame_rate(5)
+  wait(1s)
+  tab
+}
+
+pub fn hold_for(tab: BrowserTab, time: Duration) {
+  tab.key_down("space")
+  wait(time)
+  tab.key_up("space")
+}
+
+pub fn is_flooding(tab: BrowserTab) -> Bool {
+  tab.attribute(css("#sluice"), "aria-pressed") == "true"
+}
+
+// Returns the figures for the cistern, the crypt, the drain and the total.
+pub fn buckets(tab: BrowserTab) -> List<Int> {
+  tab.texts(css(".buckets dd"))
+    .map(text => text.replace(",", "").to_int() else panic("not a number"))
+}
+
+// Reads the moving part of the picture, in the picture's own units.
+pub fn paint_at(tab: BrowserTab, x: F64, y: F64) -> TestColor {
+  scale = tab.bounding_box(css("#crypt")).width / frame.width
+  tab.color_at(css("#crypt"), x * scale, y * scale)
+}

@@ -1,0 +1,57 @@
+// The barrels.
+import browser
+import ../rules/barrels
+import ../rules/crypt { door_x }
+import ../rules/game { Game }
+import ./brush { Pen }
+import ./flood
+import ./frame
+import ./scene { Scene }
+
+const half_length = F64(barrels.length) / 2.0 - 0.8
+pub const half_height = F64(barrels.height) / 2.0
+
+pub fn draw(pen: Pen, game: Game, scene: Scene) {
+  for place in game.barrels {
+    if place == door_x { continue }
+    (x, keel) = (frame.x(place), barrels.keel_height(game.water, place))
+    is_afloat = keel == barrels.level_at(game.water, place) - barrels.draft
+    slope = flood.ripple(x + 12.0, scene) - flood.ripple(x - 12.0, scene)
+    brush.at(pen, x, frame.y(keel) - half_height, () => {
+      if is_afloat { pen.rotate(slope / 40.0) }
+      draw_one(pen)
+    })
+  }
+}
+
+// Draws a barrel on its side, around the origin.
+pub fn draw_one(pen: Pen) {
+  pen.begin_path()
+  trace_stave(pen, -1.0, 1.0)
+  trace_stave(pen, 1.0, -1.0)
+  pen.close_path()
+  pen.fill_style = brush.fade(pen, -half_height, half_height, "#e3a558", "#96521f")
+  pen.fill()
+  brush.stroke(pen, 1.6, "#2c180b")
+  for seam in [-0.62, -0.22, 0.22, 0.62] {
+    pen.begin_path()
+    trace_stave(pen, seam, 1.0)
+    brush.stroke(pen, 0.9, "rgb(70 35 10 / 0.5)")
+  }
+
+  for (x, half) in [(-19.0, 15.0), (-11.5, 17.6), (11.5, 17.6), (19.0, 15.0)] {
+    brush.box(pen, x - 1.6, -half, 3.2, half * 2.0, "#3b3841")
+    brush.box(pen, x - 1.6, -half + 3.0, 3.2, 6.0, "#8b8894")
+  }
+
+  // The abbey's mark is an apple.
+  brush.disc(pen, 0.0, -7.0, 4.2, "#b52f26")
+  brush.line(pen, [(0.0, -10.5), (2.6, -13.4)], 1.8, "#3f6b2a")
+}
+
+// `across` goes from -1 at the barrel's top to 1 at its bottom. `direction` is 1 for left to right.
+fn trace_stave(pen: Pen, across: F64, direction: F64) {
+  end = (half_height - 6.0) * across
+  pen.line_to(-half_length * direction, end)
+  pen.quadratic_curve_to(0, (half_height + 5.0) * across, half_length * direction, end)
+}

@@ -1,0 +1,61 @@
+// The game that's being played, and the hands that are on its sluice.
+import ./rules/game { Game, Level, ticks_per_second }
+import ./rules/levels
+
+const tick_ms = 1000.0 / F64(ticks_per_second)
+
+// After a longer stall than this, the game slows down and doesn't leap ahead.
+const longest_frame_ms = 250.0
+
+pub type Phase = ready | playing | paused | over
+
+// The sluice stays open until the last key or finger has let go of it.
+pub type Grip = key(Text) | pointer(Int)
+
+pub var level: Level = levels.all[0]
+pub var game = Game(levels.all[0])
+pub var phase = Phase.ready
+var grips: List<Grip> = []
+
+pub live is_flooding = @phase == :playing and not @grips.is_empty()
+
+// Taking hold of the sluice also starts or resumes the game.
+pub fn hold(grip: Grip) {
+  if @phase == :over { return }
+  if not @grips.has(grip) { @grips.push(grip) }
+  @phase = :playing
+}
+
+pub fn release(grip: Grip) { @grips.retain(other => other != grip) }
+
+pub fn pause() {
+  @grips = []
+  if @phase == :playing { @phase = :paused }
+}
+
+task play {
+  run while @phase == :playing
+
+  // Starting halfway through a tick keeps a 60 Hz screen from wavering between none and two.
+  var unplayed_ms = tick_ms / 2.0
+  var last_frame = await Window.next_frame()
+  while not @game.is_over() {
+    now = await Window.next_frame()
+    unplayed_ms += min(now - last_frame, longest_frame_ms)
+    last_frame = now
+    while unplayed_ms >= tick_ms {
+      @game.tick(@is_flooding)
+      unplayed_ms -= tick_ms
+    }
+  }
+
+  @phase = :over
+}
+
+// A key that's let go in another window is never reported, and would empty the cistern.
+task pause_when_away {
+  loop {
+    await Window.wait_for(["blur", "visibilitychange"])
+    pause()
+  }
+}

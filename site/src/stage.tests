@@ -1,0 +1,52 @@
+// These read the canvas. The floor is at y = 540, and the first crypt's wall is at x = 600.
+import test_tabs { BrowserTab, wait }
+import ./helpers { buckets, hold_for, open_game, paint_at }
+
+with test_tabs
+
+fn is_water(tab: BrowserTab, x: F64, y: F64) -> Bool {
+  color = paint_at(tab, x, y)
+  color.a > 100 and color.b > color.r + 60 and color.b > color.g
+}
+
+fn is_wood(tab: BrowserTab, x: F64, y: F64) -> Bool {
+  color = paint_at(tab, x, y)
+  color.a == 255 and color.r > color.b + 50
+}
+
+fn flood_and_freeze(tab: BrowserTab, time: Duration) {
+  hold_for(tab, time)
+  tab.hide()
+  tab.show()
+  wait(1s)
+}
+
+test "each chamber is drawn at its own level, and the cistern at its own" {
+  tab = open_game()
+  expect is_water(tab, 80.0, 64.0) and not is_water(tab, 200.0, 535.0)
+  flood_and_freeze(tab, 2s)
+
+  // That's 60 inches in the first chamber and 28 in the second, and a sixth of the cistern.
+  expect buckets(tab) == [5032, 968, 0, 6000]
+  expect is_water(tab, 200.0, 484.0) and not is_water(tab, 200.0, 476.0)
+  expect is_water(tab, 800.0, 516.0) and not is_water(tab, 800.0, 508.0)
+  expect not is_water(tab, 595.0, 520.0)
+  expect is_water(tab, 80.0, 76.0) and not is_water(tab, 80.0, 69.0)
+}
+
+test "the drain is drawn as full as its share of the water" {
+  tab = open_game()
+  hold_for(tab, 3s)
+  expect not is_water(tab, 100.0, 605.0)
+  wait(13s)
+  expect buckets(tab) == [4548, 0, 1452, 6000]
+  expect is_water(tab, 100.0, 601.0) and not is_water(tab, 100.0, 595.0)
+}
+
+test "barrels are drawn on the floor, and then afloat against the wall" {
+  tab = open_game()
+  expect [480.0, 400.0, 320.0].all(x => is_wood(tab, x, 521.0)) and not is_wood(tab, 440.0, 521.0)
+  flood_and_freeze(tab, 2.4s)
+  expect is_wood(tab, 556.0, 472.0) and not is_wood(tab, 556.0, 460.0)
+  expect not is_wood(tab, 590.0, 472.0) and not is_wood(tab, 480.0, 521.0)
+}

@@ -1,0 +1,59 @@
+dl, dd { margin: 0; }
+
+dt {
+  color: #b3a794;
+  font-size: 0.85rem;
+}
+
+dd {
+  font-size: 1.35rem;
+  font-variant-numeric: lining-nums tabular-nums;
+  font-weight: 700;
+  line-height: 1.15;
+}
+
+.cistern { color: #8fdcf0; }
+.cistern.low { color: #ff8f78; }
+.in-crypt { color: #519fd6; }
+.drain { color: #968fa8; }
+
+.buckets { max-width: 24rem; }
+
+.buckets dl {
+  display: grid;
+  grid-template-columns: repeat(4, 1fr);
+  gap: 0;
+  text-align: center;
+}
+
+.buckets dd {
+  position: relative;
+  color: inherit;
+}
+
+.buckets div + div dd::before {
+  content: "+";
+  position: absolute;
+  left: -0.28em;
+  color: #7d7368;
+  font-weight: 400;
+}
+
+.buckets div + .total dd::before { content: "="; }
+
+.shares {
+  display: flex;
+  height: 6px;
+  margin-top: 5px;
+  overflow: hidden;
+  border-radius: 3px;
+}
+
+.shares span { background: currentColor; }
+
+.deliveries {
+  display: block;
+  text-align: center;
+}
+
+.deliveries dd { color: var(--candle); }
