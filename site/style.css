@@ -62,6 +62,13 @@ h1 {
   -webkit-tap-highlight-color: transparent;
 }
 
+.caption {
+  margin: 0;
+  font-size: 1.1rem;
+  font-style: italic;
+  text-align: center;
+}
+
 main > footer {
   display: grid;
   grid-template-columns: 1fr auto 1fr;

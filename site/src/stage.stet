@@ -5,6 +5,7 @@ import ./picture/brush { Pen }
 import ./picture/casks
 import ./picture/flood
 import ./picture/frame
+import ./picture/guides
 import ./picture/scene { Scene, Tide }
 import ./picture/stonework
 import ./picture/yard
@@ -67,6 +68,7 @@ fn animate(canvas: HTMLCanvasElement) {
 }
 
 fn paint(pen: Pen, game: Game, scene: Scene) {
+  guides.draw_bands(pen, game)
   casks.draw(pen, game, scene)
   flood.draw(pen, game.water, scene)
 
@@ -74,6 +76,7 @@ fn paint(pen: Pen, game: Game, scene: Scene) {
   pen.global_alpha = 0.45
   casks.draw(pen, game, scene)
   pen.global_alpha = 1
+  guides.draw_signs(pen, game, scene)
 }
 
 pub view Stage() {

@@ -1,5 +1,5 @@
 // These read the canvas. The floor is at y = 540, and the first crypt's wall is at x = 600.
-import test_tabs { BrowserTab, wait }
+import test_tabs { BrowserTab, TestColor, wait }
 import ./helpers { buckets, hold_for, open_game, paint_at }
 
 with test_tabs
@@ -49,4 +49,18 @@ test "barrels are drawn on the floor, and then afloat against the wall" {
   flood_and_freeze(tab, 2.4s)
   expect is_wood(tab, 556.0, 472.0) and not is_wood(tab, 556.0, 460.0)
   expect not is_wood(tab, 590.0, 472.0) and not is_wood(tab, 480.0, 521.0)
+}
+
+test "a wall's band spans the levels that pass, and its sign says which way to go" {
+  tab = open_game()
+
+  // The wall is 60 inches high and its arch 170, so the band is from 83 to 153.
+  expect [390.0, 454.0].all(y => paint_at(tab, 590.0, y).g > 200)
+  expect [383.0, 461.0].all(y => paint_at(tab, 590.0, y).a == 0)
+  expect paint_at(tab, 600.0, 292.0) == TestColor { r: 255, g: 200, b: 90, a: 255 }
+  hold_for(tab, 5s)
+  expect paint_at(tab, 600.0, 292.0) == TestColor { r: 120, g: 240, b: 150, a: 255 }
+  expect tab.is_visible("The first wall is clear. Keep the water in its green band.")
+  hold_for(tab, 2.6s)
+  expect paint_at(tab, 600.0, 292.0) == TestColor { r: 255, g: 110, b: 95, a: 255 }
 }

@@ -1,0 +1,61 @@
+// Marks that show what each wall needs. They differ in shape as well as in color.
+import browser
+import ../rules/barrels { Passage }
+import ../rules/crypt { Wall }
+import ../rules/game { Game }
+import ./brush { Pen }
+import ./frame
+import ./scene { Scene }
+
+const band_length = 92.0
+
+table light(passage: Passage) -> Str {
+  :too_shallow => "255 200 90"
+  :clear       => "120 240 150"
+  :too_high    => "255 110 95"
+}
+
+pub fn draw_bands(pen: Pen, game: Game) {
+  for i, wall in game.water.crypt.walls {
+    draw_band(pen, wall, barrels.passage(game.water, i) == :clear)
+  }
+}
+
+// A barrel can cross the wall while the surface is inside this band.
+fn draw_band(pen: Pen, wall: Wall, is_clear: Bool) {
+  (top, bottom) = (frame.y(barrels.highest_level(wall)), frame.y(barrels.lowest_level(wall)))
+  (from, to) = (frame.x(wall.x()) - band_length, frame.x(wall.x()) + frame.half_wall)
+  green = pen.create_linear_gradient(from, 0, from + 50.0, 0)
+  green.add_color_stop(0, "rgb({light(:clear)} / 0)")
+  green.add_color_stop(1, "rgb({light(:clear)} / {if is_clear { 1.0 } else { 0.6 }})")
+  pen.fill_style = green
+  for edge in [top, bottom] { pen.fill_rect(from, edge - 1.0, to - from, 2) }
+  pen.global_alpha = 0.28
+  pen.fill_rect(from, top, to - from, bottom - top)
+  pen.global_alpha = 1
+}
+
+pub fn draw_signs(pen: Pen, game: Game, scene: Scene) {
+  for i, wall in game.water.crypt.walls {
+    passage = barrels.passage(game.water, i)
+    is_urgent = passage != :clear and game.barrels.any(x => barrels.is_crossing(wall, x))
+    size = if is_urgent { 1.25 + 0.12 * (scene.seconds * 7.0).sin() } else { 0.85 }
+    brush.at(pen, frame.x(wall.x()), frame.vault_foot + 24.0, () => {
+      pen.scale(size, size)
+      if is_urgent or passage == :clear { brush.glow(pen, 0.0, 0.0, 48.0, light(passage), 0.7) }
+      draw_sign(pen, passage)
+    })
+  }
+}
+
+// An arrow points the way that the water has to go.
+fn draw_sign(pen: Pen, passage: Passage) {
+  color = "rgb({light(passage)})"
+  brush.disc(pen, 0.0, 0.0, 13.0, "#17131a")
+  brush.stroke(pen, 2.0, color)
+  match passage {
+    :too_shallow => brush.polygon(pen, [(0.0, -8.0), (7.5, 5.0), (-7.5, 5.0)], color)
+    :too_high => brush.polygon(pen, [(0.0, 8.0), (7.5, -5.0), (-7.5, -5.0)], color)
+    :clear => brush.disc(pen, 0.0, 0.0, 7.0, color)
+  }
+}
