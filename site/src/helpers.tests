@@ -30,3 +30,9 @@ pub fn paint_at(tab: BrowserTab, x: F64, y: F64) -> TestColor {
   scale = tab.bounding_box(css("#crypt")).width / frame.width
   tab.color_at(css("#crypt"), x * scale, y * scale)
 }
+
+// One long flood and a wait are enough to clear the first crypt.
+pub fn clear_first_crypt(tab: BrowserTab) {
+  hold_for(tab, 6s)
+  wait(11s)
+}

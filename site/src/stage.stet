@@ -1,6 +1,7 @@
 // The canvas, and what keeps it painted.
 import browser
 import ./controls { Handle }
+import ./picture/brothers
 import ./picture/brush { Pen }
 import ./picture/casks
 import ./picture/flood
@@ -62,7 +63,7 @@ fn animate(canvas: HTMLCanvasElement) {
   loop {
     if blank(canvas) is some(pen) { paint(pen, session.game, scene) }
     now = await Window.next_frame()
-    scene.advance((now - last_frame) / 1000.0, tide())
+    scene.advance((now - last_frame) / 1000.0, tide(), session.game.delivered())
     last_frame = now
   }
 }
@@ -76,6 +77,7 @@ fn paint(pen: Pen, game: Game, scene: Scene) {
   pen.global_alpha = 0.45
   casks.draw(pen, game, scene)
   pen.global_alpha = 1
+  brothers.draw(pen, game, scene)
   guides.draw_signs(pen, game, scene)
 }
 

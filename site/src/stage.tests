@@ -1,6 +1,6 @@
 // These read the canvas. The floor is at y = 540, and the first crypt's wall is at x = 600.
 import test_tabs { BrowserTab, TestColor, wait }
-import ./helpers { buckets, hold_for, open_game, paint_at }
+import ./helpers { buckets, clear_first_crypt, hold_for, open_game, paint_at }
 
 with test_tabs
 
@@ -63,4 +63,12 @@ test "a wall's band spans the levels that pass, and its sign says which way to g
   expect tab.is_visible("The first wall is clear. Keep the water in its green band.")
   hold_for(tab, 2.6s)
   expect paint_at(tab, 600.0, 292.0) == TestColor { r: 255, g: 110, b: 95, a: 255 }
+}
+
+test "delivered barrels are stacked on the cart" {
+  tab = open_game()
+  places = [909.0, 943.0, 977.0, 1011.0]
+  expect places.count(x => is_wood(tab, x, 113.0)) == 0
+  clear_first_crypt(tab)
+  expect places.map(x => is_wood(tab, x, 113.0)) == [true, true, true, false]
 }

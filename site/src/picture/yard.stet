@@ -7,6 +7,8 @@ const silhouette = "#171a33"
 const lamplight = "#f6c46b"
 const tank_stone = Stone { hue: 32.0, lightness: 44.0, length: 24.0, course: 12.0 }
 
+pub const stair_house_x = 1090.0
+
 // This is the middle of the cart's bed.
 pub const cart_x = 960.0
 pub const cart_y = ground - 27.0
@@ -15,7 +17,7 @@ pub fn draw(pen: Pen) {
   draw_sky(pen)
   for tree in [365.0, 420.0, 790.0, 842.0, 1175.0] { draw_apple_tree(pen, tree) }
   brush.at(pen, 600.0, ground, () => draw_abbey(pen))
-  brush.at(pen, 1090.0, ground, () => draw_stair_house(pen))
+  brush.at(pen, stair_house_x, ground, () => draw_stair_house(pen))
   box(pen, 0.0, ground - 2.0, frame.width, 7.0, "#31492f")
   brush.at(pen, cart_x, cart_y, () => draw_cart(pen))
   draw_cistern(pen)

@@ -1,0 +1,109 @@
+// The two monks: one works the sluice, and the other hauls each barrel out of the door.
+import browser
+import ../rules/barrels
+import ../rules/crypt { door_x }
+import ../rules/game { Game }
+import ./brush { Pen, disc }
+import ./casks
+import ./frame
+import ./scene { Scene }
+import ./stonework { threshold }
+import ./yard
+
+const haul_seconds = 0.75
+const toss_seconds = 0.6
+
+// The door and the yard are further off than the water, so a barrel looks smaller there.
+const far_scale = 0.68
+
+pub fn draw(pen: Pen, game: Game, scene: Scene) {
+  brush.at(pen, 290.0, frame.ground - 1.0, () => draw_sluice_keeper(pen, scene.inflow))
+  is_hauling = scene.deliveries.any(age => age < haul_seconds)
+  brush.at(pen, frame.x(door_x) + 5.0, threshold, () => {
+    if is_hauling {
+      draw_monk(pen, 0.16, (-10.0, -30.0))
+    } else {
+      draw_monk(pen, 0.0, (-13.0, -24.0))
+    }
+  })
+
+  for barrel in 0..game.barrels.size {
+    match scene.deliveries.get(barrel) {
+      some(age) if age >= haul_seconds =>
+        draw_toss(pen, barrel, min((age - haul_seconds) / toss_seconds, 1.0))
+      some(age) => draw_haul(pen, game, age / haul_seconds)
+      none => draw_empty_place(pen, barrel)
+    }
+  }
+}
+
+fn draw_sluice_keeper(pen: Pen, effort: F64) {
+  brush.at(pen, -36.0, -34.0, () => {
+    pen.rotate(effort * 1.2)
+    yard.draw_wheel(pen, 17.0)
+  })
+
+  draw_monk(pen, effort * 0.2 - 0.05, (-20.0 - effort * 5.0, -44.0 + effort * 20.0))
+}
+
+// He stands on the origin and faces left.
+fn draw_monk(pen: Pen, lean: F64, hand: (F64, F64)) {
+  skin = "#efbe96"
+  pen.rotate(lean)
+  brush.polygon(pen, [(-13.0, 0.0), (-8.0, -42.0), (8.0, -42.0), (14.0, 0.0)], "#6f4728")
+  disc(pen, -2.0, -24.0, 12.5, "#6f4728")
+  disc(pen, 6.0, -41.0, 7.5, "#54341c")
+  brush.line(pen, [(11.0, -20.0), (-13.0, -17.0), (-9.0, -17.0), (-8.0, -6.0)], 1.6, "#e8d9ae")
+  disc(pen, -1.0, -49.0, 8.0, skin)
+  disc(pen, -9.0, -47.5, 2.0, "#e59b7c")
+  disc(pen, -5.0, -49.5, 1.0, "#2c180b")
+  brush.line(pen, [(-8.0, -53.5), (2.0, -52.5), (7.5, -49.0)], 3.0, "#4a3220")
+  brush.line(pen, [(1.0, -37.0), hand], 7.0, "#5a381e")
+  disc(pen, hand.0, hand.1, 3.2, skin)
+}
+
+fn between(from: F64, to: F64, progress: F64) -> F64 { from + (to - from) * progress }
+
+fn draw_barrel(pen: Pen, x: F64, y: F64, scale: F64) {
+  brush.at(pen, x, y, () => {
+    pen.scale(scale, scale)
+    casks.draw_one(pen)
+  })
+}
+
+fn draw_haul(pen: Pen, game: Game, progress: F64) {
+  x = frame.x(door_x)
+  afloat = frame.y(barrels.keel_height(game.water, door_x)) - casks.half_height
+  y = between(afloat, threshold - 14.0, progress)
+  brush.line(pen, [(x, threshold - 31.0), (x, y)], 2.0, "#e8d9ae")
+  draw_barrel(pen, x, y, between(1.0, far_scale, progress))
+}
+
+// Barrels are stacked on the cart in rows of four, three, two and one.
+fn place_on_cart(barrel: Int) -> (F64, F64) {
+  var row = 0, along = barrel
+  while row < 3 and along >= 4 - row {
+    along -= 4 - row
+    row += 1
+  }
+
+  (yard.cart_x + (F64(along) - F64(3 - row) / 2.0) * 34.0, yard.cart_y - 13.0 - F64(row) * 22.0)
+}
+
+fn draw_toss(pen: Pen, barrel: Int, progress: F64) {
+  (x, y) = place_on_cart(barrel)
+  arc = 170.0 * progress * (1.0 - progress)
+  draw_barrel(
+    pen,
+    between(yard.stair_house_x, x, progress),
+    between(frame.ground - 16.0, y, progress) - arc,
+    far_scale,
+  )
+}
+
+fn draw_empty_place(pen: Pen, barrel: Int) {
+  (x, y) = place_on_cart(barrel)
+  pen.global_alpha = 0.13
+  draw_barrel(pen, x, y, far_scale)
+  pen.global_alpha = 1
+}
