@@ -32,10 +32,26 @@ main {
   color: inherit;
 }
 
+main > header {
+  display: flex;
+  flex-wrap: wrap;
+  align-items: center;
+  justify-content: space-between;
+  gap: 10px 12px;
+}
+
+hgroup p {
+  margin: 0;
+  color: #cbbda4;
+  font-style: italic;
+  line-height: 1.2;
+}
+
 h1 {
   margin: 0;
   color: var(--candle);
   font-size: 1.6rem;
+  line-height: 1.1;
 }
 
 .stage {
@@ -74,9 +90,10 @@ main > footer {
   grid-template-columns: 1fr auto 1fr;
   align-items: center;
   gap: 12px 32px;
+  min-height: 66px;
 }
 
-#sluice {
+button.big {
   width: 15rem;
   height: 58px;
   border: 0;
@@ -88,8 +105,36 @@ main > footer {
   font-weight: 700;
 }
 
-#sluice[aria-pressed="true"] {
+button.big[aria-pressed="true"] {
   background: linear-gradient(#a5e4f2, #48a9c9);
   box-shadow: 0 1px 0 #1a5878, 0 0 26px #48a9c977;
   translate: 0 3px;
 }
+
+dialog {
+  border: 1px solid #6a5537;
+  background: #1b1620;
+  color: var(--parchment);
+}
+
+dialog h2 {
+  outline: none;
+  color: var(--candle);
+  font-size: 1.6rem;
+}
+
+dialog.verdict {
+  --star-size: 2.8rem;
+  width: 26rem;
+  padding: 2rem 1.5rem 1.5rem;
+  border-radius: 50% 50% 12px 12px / 90px 90px 12px 12px;
+  text-align: center;
+}
+
+dialog.verdict::backdrop {
+  background: #0005;
+  backdrop-filter: none;
+}
+
+.verdict .record { color: #8ff0a8; }
+.verdict .row { justify-content: center; }

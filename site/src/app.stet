@@ -1,26 +1,36 @@
 import ./controls { SluiceButton }
+import ./picker { Picker }
 import ./rules/advice { advise }
+import ./rules/scores { Score }
 import ./session
 import ./stage { Stage }
 import ./tally { Buckets, Deliveries }
+import ./verdict { Verdict }
 
 live caption: Text = match session.phase {
   :ready => session.level.hint
   :playing => advise(session.game)
   :paused => "Paused. Hold to carry on."
-  :over if session.game.is_won() => "Every barrel is delivered."
-  :over => "The cistern is empty."
+  :ending | :over => verdict.summary(Score(session.game))
 }
 
 view Page() {
   <main class="dark" on.keydown={controls.press_key(event)} on.keyup={controls.release_key(event)}>
-    <header><h1>"Barrels in the Crypt"</h1></header>
+    <header>
+      <hgroup><h1>"Barrels in the Crypt"</h1><p>{session.level.name}</p></hgroup>
+      <Picker/>
+    </header>
     <Stage/>
     <p class="caption" role="status">{@caption}</p>
     <footer>
       <Buckets/>
-      <SluiceButton/>
+      if session.phase == :over {
+        <button class="big" on.click={session.restart()}>"Play again"</button>
+      } else {
+        <SluiceButton/>
+      }
       <Deliveries/>
     </footer>
+    if session.phase == :over { <Verdict/> }
   </main>
 }

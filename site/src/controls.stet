@@ -30,7 +30,7 @@ pub view SluiceButton() {
   <Handle>
     <button
       id="sluice"
-      class="primary"
+      class="big"
       aria-pressed={session.is_flooding}
       on.keydown.enter={if not event.repeat { session.hold(:key(event.key)) }}
     >

@@ -1,27 +1,45 @@
 // The game that's being played, and the hands that are on its sluice.
+import storage
 import ./rules/game { Game, Level, ticks_per_second }
 import ./rules/levels
+import ./rules/scores { Records, Score }
 
 const tick_ms = 1000.0 / F64(ticks_per_second)
 
 // After a longer stall than this, the game slows down and doesn't leap ahead.
 const longest_frame_ms = 250.0
 
-pub type Phase = ready | playing | paused | over
+pub type Phase = ready | playing | paused | ending | over
 
 // The sluice stays open until the last key or finger has let go of it.
 pub type Grip = key(Text) | pointer(Int)
 
-pub var level: Level = levels.all[0]
-pub var game = Game(levels.all[0])
+live saved = storage.slot("records", Records {})
+pub live records: Records = @saved.value
+
+pub var level: Level = levels.all.first_where(it => @records.stars(it.name) == 0) else levels.all[0]
+pub var game = Game(@level)
+pub var has_beaten_record = false
 pub var phase = Phase.ready
 var grips: List<Grip> = []
 
 pub live is_flooding = @phase == :playing and not @grips.is_empty()
 
+pub live next_level: Level? = levels.after(@level)
+
+pub fn start(take chosen: Level) {
+  @game = Game(chosen)
+  @level = chosen
+  @phase = :ready
+  @grips = []
+  Window.focus("sluice")
+}
+
+pub fn restart() { start(@level) }
+
 // Taking hold of the sluice also starts or resumes the game.
 pub fn hold(grip: Grip) {
-  if @phase == :over { return }
+  if @game.is_over() { return }
   if not @grips.has(grip) { @grips.push(grip) }
   @phase = :playing
 }
@@ -49,6 +67,21 @@ task play {
     }
   }
 
+  keep_score()
+  @phase = :ending
+}
+
+fn keep_score() {
+  (name, score) = (@level.name, Score(@game))
+  @has_beaten_record = @records.best.get(name) is some(best) and score.beats(best)
+  @saved.change(it => it.add(name, score))
+}
+
+// This lets the last barrel land on the cart, and a tapping hand come to rest.
+task end_shortly {
+  run while @phase == :ending
+
+  await sleep(1.5s)
   @phase = :over
 }
 

@@ -57,3 +57,9 @@ dd {
 }
 
 .deliveries dd { color: var(--candle); }
+
+.deliveries .best {
+  color: #b3a794;
+  font-size: 0.8rem;
+  font-weight: 400;
+}

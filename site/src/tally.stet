@@ -1,5 +1,6 @@
 // The figures under the picture.
 import ./session
+import ./verdict
 
 pub view Buckets() {
   water = session.game.water
@@ -25,5 +26,8 @@ pub view Deliveries() {
   <dl class="deliveries">
     <dt>"Barrels delivered"</dt>
     <dd>"{session.game.delivered()} of {session.game.barrels.size}"</dd>
+    if session.records.best.get(session.level.name) is some(best) {
+      <dd class="best">"Best: {verdict.in_brief(best)}"</dd>
+    }
   </dl>
 }

@@ -1,0 +1,47 @@
+// How a game is judged, and the best that's been done in each crypt.
+import json { Json }
+import ./game { Game }
+
+pub data Score { delivered: Size, barrels: Size, buckets_left: Int }
+Score is Json
+
+pub fn Score.new(game: Game) -> Score {
+  Score {
+    delivered: game.delivered(),
+    barrels: game.barrels.size,
+    buckets_left: game.water.cistern,
+  }
+}
+
+pub fn Score.stars(self) -> Int {
+  claim (result == 3) == (@delivered >= @barrels)
+
+  if @delivered >= @barrels { return 3 }
+  if @delivered * 3 >= @barrels * 2 { return 2 }
+  if @delivered * 3 >= @barrels { 1 } else { 0 }
+}
+
+// Barrels count first, and water breaks a tie.
+pub fn Score.beats(self, other: Score) -> Bool {
+  (@delivered, @buckets_left) > (other.delivered, other.buckets_left)
+}
+
+// The keys are the crypts' names.
+pub data Records { best: Map<Text, Score> = Map() }
+Records is Json
+
+pub fn Records.stars(self, name: Str) -> Int { @best.get(name)?.stars() else 0 }
+
+pub fn Records.add(edit self, name: Str, score: Score) {
+  claim @best.get(name) is some(kept) and not score.beats(kept)
+
+  // Playing again never costs anyone a record, here or in another crypt.
+  claim every crypt, before in old @best {
+    @best.get(crypt) is some(after)
+      and after.delivered >= before.delivered
+      and (after.delivered > before.delivered or after.buckets_left >= before.buckets_left)
+  }
+
+  if @best.get(name) is some(best) and not score.beats(best) { return }
+  @best[name] = score
+}

@@ -1,0 +1,53 @@
+// What's said when a game ends.
+import widgets/dialog
+import ./picker { Stars }
+import ./rules/scores { Score }
+import ./session
+
+table title(stars: Int) -> Str {
+  0    => "A dry supper"
+  1    => "A cup for the abbot"
+  2    => "A merry refectory"
+  else => "Cider for the whole abbey!"
+}
+
+pub fn summary(score: Score) -> Text {
+  if score.delivered < score.barrels {
+    return "The cistern ran dry with {score.delivered} of {score.barrels} barrels delivered."
+  }
+
+  "All {score.barrels} barrels are delivered, with {spare(score)}."
+}
+
+fn spare(score: Score) -> Text {
+  noun = if score.buckets_left == 1 { "bucket" } else { "buckets" }
+  "{score.buckets_left.with_commas()} {noun} to spare"
+}
+
+pub fn in_brief(score: Score) -> Text {
+  count = "{score.delivered} of {score.barrels}"
+  if score.delivered < score.barrels { count } else { "{count}, {spare(score)}" }
+}
+
+pub view Verdict() {
+  var is_open = true
+
+  if @is_open {
+    score = Score(session.game)
+    <dialog.Dialog class="verdict" aria-labelledby="verdict" on.close={@is_open = false}>
+      <Stars count={score.stars()}/>
+      // The focus starts here, so that a Space meant for the sluice doesn't press a button.
+      <h2 id="verdict" tabindex="-1" autofocus>{title(score.stars())}</h2>
+      <p>{summary(score)}</p>
+      if session.has_beaten_record { <p class="record">"That's a new best."</p> }
+      <div class="row">
+        <button class.primary={score.stars() == 0} on.click={session.restart()}>"Try again"</button>
+        if session.next_level is some(next) {
+          <button class.primary={score.stars() > 0} on.click={session.start(next)}>
+            "Next crypt"
+          </button>
+        }
+      </div>
+    </dialog.Dialog>
+  }
+}

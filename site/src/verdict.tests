@@ -1,0 +1,74 @@
+import test_tabs { css, role, wait }
+import ./helpers { buckets, clear_first_crypt, hold_for, is_flooding, open_game }
+
+with test_tabs
+
+expect summary(Score { delivered: 4, barrels: 4, buckets_left: 1 })
+  == "All 4 barrels are delivered, with 1 bucket to spare."
+
+test "clearing a crypt earns three stars, and leads to the next" {
+  tab = open_game()
+  clear_first_crypt(tab)
+
+  // Six seconds let in 2,880 buckets, and the last inch needed two more.
+  expect tab.texts(css("dialog p")) == ["All 3 barrels are delivered, with 3,118 buckets to spare."]
+  expect tab.count(css("dialog .earned")) == 3
+  expect tab.texts(css(".deliveries dd")) == ["3 of 3", "Best: 3 of 3, 3,118 buckets to spare"]
+  tab.click("Next crypt")
+  expect tab.texts(css("hgroup p")) == ["The Low Arch"] and tab.is_focused("Hold to flood")
+  expect tab.texts(css(".deliveries dd")) == ["0 of 4"]
+}
+
+test "a reload keeps the stars, and opens the first crypt that has none" {
+  tab = open_game()
+  clear_first_crypt(tab)
+  tab.reload()
+  expect tab.is_visible("The Undercroft, 3 stars")
+    and tab.texts(css("hgroup p")) == ["The Low Arch"]
+}
+
+test "holding to the end empties the cistern, and the held key doesn't dismiss the verdict" {
+  tab = open_game()
+  tab.click("The Low Arch, 0 stars")
+  tab.key_down("space")
+  wait(15s)
+  tab.key_repeat("space")
+  tab.key_up("space")
+  tab.press("space")
+  expect tab.texts(css("dialog p")) == ["The cistern ran dry with 0 of 4 barrels delivered."]
+  expect buckets(tab) == [0, 5280, 720, 6000]
+  tab.click("Try again")
+  expect buckets(tab) == [6000, 0, 0, 6000]
+  tab.press("up")
+  expect not is_flooding(tab)
+}
+
+test "a better game is called a new best" {
+  tab = open_game()
+  tab.store(
+    :local,
+    "records",
+    `{"best":{"The Undercroft":{"delivered":2,"barrels":3,"buckets_left":0}}}`,
+  )
+  expect tab.is_visible("Best: 2 of 3") and tab.is_visible("The Undercroft, 2 stars")
+  clear_first_crypt(tab)
+  expect tab.is_visible("That's a new best.")
+  tab.press("escape")
+  tab.click("Play again")
+  expect tab.texts(css(".deliveries dd")) == ["0 of 3", "Best: 3 of 3, 3,118 buckets to spare"]
+}
+
+test "choosing another crypt just as a game ends leaves no verdict behind" {
+  tab = open_game()
+  hold_for(tab, 13s)
+  tab.click("The Ossuary, 0 stars")
+  wait(3s)
+  expect tab.count(role(:dialog)) == 0 and buckets(tab) == [9000, 0, 0, 9000]
+}
+
+test "records that can't be read are ignored" {
+  tab = open_game()
+  tab.store(:local, "records", "[oops")
+  tab.reload()
+  expect tab.is_visible("The Undercroft, 0 stars")
+}
