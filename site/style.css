@@ -138,3 +138,22 @@ dialog.verdict::backdrop {
 
 .verdict .record { color: #8ff0a8; }
 .verdict .row { justify-content: center; }
+
+.toolbar { display: flex; }
+
+dialog.help { width: 34rem; }
+
+.help ul {
+  padding: 0;
+  list-style: none;
+}
+
+.help li span {
+  display: inline-block;
+  width: 2em;
+  text-align: center;
+}
+
+.too-shallow { color: rgb(255 200 90); }
+.clear { color: rgb(120 240 150); }
+.too-high { color: rgb(255 110 95); }

@@ -1,3 +1,5 @@
+import widgets/tooltips
+import ./commands { Toolbar }
 import ./controls { SluiceButton }
 import ./picker { Picker }
 import ./rules/advice { advise }
@@ -15,10 +17,18 @@ live caption: Text = match session.phase {
 }
 
 view Page() {
-  <main class="dark" on.keydown={controls.press_key(event)} on.keyup={controls.release_key(event)}>
+  <main
+    class="dark"
+    on.keydown={
+      controls.press_key(event)
+      commands.press_key(event)
+    }
+    on.keyup={controls.release_key(event)}
+  >
     <header>
       <hgroup><h1>"Barrels in the Crypt"</h1><p>{session.level.name}</p></hgroup>
       <Picker/>
+      <Toolbar/>
     </header>
     <Stage/>
     <p class="caption" role="status">{@caption}</p>
@@ -32,5 +42,6 @@ view Page() {
       <Deliveries/>
     </footer>
     if session.phase == :over { <Verdict/> }
+    <tooltips.Tooltips/>
   </main>
 }

@@ -15,6 +15,7 @@ view Choice(level: Level, children: view()) {
   <button
     aria-label="{level.name}, {stars.with_noun("star", "stars")}"
     aria-current={level.name == session.level.name}
+    data-tip={level.name}
     on.click={session.start(level)}
   >
     children()

@@ -51,6 +51,10 @@ pub fn pause() {
   if @phase == :playing { @phase = :paused }
 }
 
+pub fn resume() {
+  if @phase == :paused { @phase = :playing }
+}
+
 task play {
   run while @phase == :playing
 

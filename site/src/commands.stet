@@ -1,0 +1,72 @@
+// What a player can ask for besides water, by a button or by a key.
+import icons { Icon }
+import widgets/dialog
+import widgets/shortcuts
+import ./session
+
+type Command = pause | restart | help
+
+const keys: List<shortcuts.Command<Command>> = [
+  shortcuts.Command { id: Command.pause, label: "Pause or carry on", keys: "p" },
+  shortcuts.Command { id: Command.restart, label: "Start over", keys: "r" },
+  shortcuts.Command { id: Command.help, label: "How to play", keys: "?" },
+]
+
+var listener = shortcuts.Listener()
+var shows_help = false
+
+pub fn press_key(event: KeyEvent) {
+  if not event.repeat and @listener.press(event, keys) is some(command) { run(command) }
+}
+
+fn run(command: Command) {
+  match command {
+    :pause => if session.phase == :paused { session.resume() } else { session.pause() }
+    :restart => session.restart()
+    :help => {
+      session.pause()
+      @shows_help = true
+    }
+  }
+}
+
+pub view Toolbar() {
+  is_paused = session.phase == :paused
+
+  <div class="toolbar">
+    <Tool
+      command={:pause}
+      label={if is_paused { "Carry on" } else { "Pause" }}
+      disabled={not is_paused and session.phase != :playing}
+    >
+      <Icon name={if is_paused { icons.play } else { icons.pause }}/>
+    </Tool>
+    <Tool command={:restart} label="Start over"><Icon name={icons.rotate_ccw}/></Tool>
+    <Tool command={:help} label="How to play"><Icon name={icons.circle_question_mark}/></Tool>
+  </div>
+  if @shows_help { <Help/> }
+}
+
+view Tool(command: Command, label: Str, children: view(), ...button) {
+  <button class="ghost icon" aria-label={label} data-tip={label} on.click={run(command)} ...>
+    children()
+  </button>
+}
+
+view Help() {
+  <dialog.Dialog class="help" aria-labelledby="help" on.close={@shows_help = false}>
+    <h2 id="help" tabindex="-1" autofocus>"Float the cider to the door"</h2>
+    <p>
+      "Hold the button, the picture, Space or ↑ to let water in. It fills each chamber and spills "
+      "into the next. Let go, and it drains away for good. The game ends when the cistern is empty."
+    </p>
+    <ul>
+      <li><span class="too-shallow">"▲"</span>"Too shallow: a barrel would strike the wall."</li>
+      <li><span class="clear">"●"</span>"Clear: the water is in the wall's green band."</li>
+      <li><span class="too-high">"▼"</span>"Too high: a barrel would strike the arch."</li>
+    </ul>
+    <p>"You earn a star for each third of the barrels that you deliver."</p>
+    <shortcuts.Sheet commands={keys}/>
+    <button class="primary" on.click={@shows_help = false}>"Back to the crypt"</button>
+  </dialog.Dialog>
+}

@@ -1,0 +1,47 @@
+import test_tabs { role, wait }
+import ./helpers { buckets, hold_for, is_flooding, open_game }
+
+with test_tabs
+
+test "nothing drains during a pause, and carrying on doesn't open the sluice" {
+  tab = open_game()
+  expect tab.is_disabled("Pause")
+  hold_for(tab, 1s)
+  tab.press("p")
+  wait(2s)
+  expect tab.is_visible("Paused. Hold to carry on.") and buckets(tab) == [5516, 484, 0, 6000]
+  tab.click("Carry on")
+  wait(2s)
+  expect buckets(tab) == [5516, 363, 121, 6000] and tab.is_focused("Pause")
+}
+
+test "starting over in the middle of a hold refills the cistern and shuts the sluice" {
+  tab = open_game()
+  tab.key_down("space")
+  wait(1s)
+  tab.press("r")
+  tab.key_repeat("space")
+  wait(1s)
+  expect buckets(tab) == [6000, 0, 0, 6000] and not is_flooding(tab)
+}
+
+test "Space floods, and doesn't press the button that has the focus" {
+  tab = open_game()
+  tab.focus("Start over")
+  hold_for(tab, 1s)
+  expect buckets(tab) == [5516, 484, 0, 6000]
+}
+
+test "the help pauses the game, and forgets a key that was held" {
+  tab = open_game()
+  tab.key_down("up")
+  wait(1s)
+  tab.click("How to play")
+  tab.key_up("up")
+  wait(2s)
+  expect tab.count(role(:dialog)) == 1
+  tab.click("Back to the crypt")
+  expect tab.count(role(:dialog)) == 0 and buckets(tab) == [5516, 484, 0, 6000]
+  tab.press("p")
+  expect not is_flooding(tab)
+}
