@@ -11,7 +11,9 @@ import ./verdict { Verdict }
 
 live caption: Text = match session.phase {
   :ready => session.level.hint
+  :playing if session.is_watching => "The cellarer is playing. Hold to start a game of your own."
   :playing => advise(session.game)
+  :paused if session.is_watching => "The cellarer is resting. Hold to start a game of your own."
   :paused => "Paused. Hold to carry on."
   :ending | :over => verdict.summary(Score(session.game))
 }

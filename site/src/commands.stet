@@ -4,11 +4,12 @@ import widgets/dialog
 import widgets/shortcuts
 import ./session
 
-type Command = pause | restart | help
+type Command = pause | restart | watch | help
 
 const keys: List<shortcuts.Command<Command>> = [
   shortcuts.Command { id: Command.pause, label: "Pause or carry on", keys: "p" },
   shortcuts.Command { id: Command.restart, label: "Start over", keys: "r" },
+  shortcuts.Command { id: Command.watch, label: "Watch the cellarer", keys: "w" },
   shortcuts.Command { id: Command.help, label: "How to play", keys: "?" },
 ]
 
@@ -23,6 +24,7 @@ fn run(command: Command) {
   match command {
     :pause => if session.phase == :paused { session.resume() } else { session.pause() }
     :restart => session.restart()
+    :watch => session.watch_cellarer()
     :help => {
       session.pause()
       @shows_help = true
@@ -42,6 +44,7 @@ pub view Toolbar() {
       <Icon name={if is_paused { icons.play } else { icons.pause }}/>
     </Tool>
     <Tool command={:restart} label="Start over"><Icon name={icons.rotate_ccw}/></Tool>
+    <Tool command={:watch} label="Watch the cellarer"><Icon name={icons.eye}/></Tool>
     <Tool command={:help} label="How to play"><Icon name={icons.circle_question_mark}/></Tool>
   </div>
   if @shows_help { <Help/> }

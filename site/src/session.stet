@@ -1,5 +1,6 @@
 // The game that's being played, and the hands that are on its sluice.
 import storage
+import ./rules/cellarer { Cellarer }
 import ./rules/game { Game, Level, ticks_per_second }
 import ./rules/levels
 import ./rules/scores { Records, Score }
@@ -23,7 +24,12 @@ pub var has_beaten_record = false
 pub var phase = Phase.ready
 var grips: List<Grip> = []
 
-pub live is_flooding = @phase == :playing and not @grips.is_empty()
+// He's here only while the player is watching him.
+var demonstrator: Cellarer? = none
+
+pub live is_watching = @demonstrator is not none
+live is_held = @demonstrator?.is_holding else (not @grips.is_empty())
+pub live is_flooding = @phase == :playing and @is_held
 
 pub live next_level: Level? = levels.after(@level)
 
@@ -32,14 +38,22 @@ pub fn start(take chosen: Level) {
   @level = chosen
   @phase = :ready
   @grips = []
+  @demonstrator = none
   Window.focus("sluice")
 }
 
 pub fn restart() { start(@level) }
 
+pub fn watch_cellarer() {
+  restart()
+  @demonstrator = Cellarer()
+  @phase = :playing
+}
+
 // Taking hold of the sluice also starts or resumes the game.
 pub fn hold(grip: Grip) {
   if @game.is_over() { return }
+  if @is_watching { restart() }
   if not @grips.has(grip) { @grips.push(grip) }
   @phase = :playing
 }
@@ -66,13 +80,17 @@ task play {
     unplayed_ms += min(now - last_frame, longest_frame_ms)
     last_frame = now
     while unplayed_ms >= tick_ms {
-      @game.tick(@is_flooding)
+      tick()
       unplayed_ms -= tick_ms
     }
   }
 
-  keep_score()
+  if not @is_watching { keep_score() }
   @phase = :ending
+}
+
+fn tick() {
+  if edit @demonstrator is some(monk) { monk.play_tick(edit @game) } else { @game.tick(@is_held) }
 }
 
 fn keep_score() {

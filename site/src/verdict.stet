@@ -33,21 +33,41 @@ pub view Verdict() {
   var is_open = true
 
   if @is_open {
-    score = Score(session.game)
     <dialog.Dialog class="verdict" aria-labelledby="verdict" on.close={@is_open = false}>
-      <Stars count={score.stars()}/>
-      // The focus starts here, so that a Space meant for the sluice doesn't press a button.
-      <h2 id="verdict" tabindex="-1" autofocus>{title(score.stars())}</h2>
-      <p>{summary(score)}</p>
-      if session.has_beaten_record { <p class="record">"That's a new best."</p> }
-      <div class="row">
-        <button class.primary={score.stars() == 0} on.click={session.restart()}>"Try again"</button>
-        if session.next_level is some(next) {
-          <button class.primary={score.stars() > 0} on.click={session.start(next)}>
-            "Next crypt"
-          </button>
-        }
-      </div>
+      if session.is_watching {
+        <CellarersGame score={Score(session.game)}/>
+      } else {
+        <PlayersGame score={Score(session.game)}/>
+      }
     </dialog.Dialog>
   }
+}
+
+// The focus starts here, so that a Space meant for the sluice doesn't press a button.
+view Heading(children: view()) {
+  <h2 id="verdict" tabindex="-1" autofocus>children()</h2>
+}
+
+view PlayersGame(score: Score) {
+  stars = score.stars()
+
+  <Stars count={stars}/>
+  <Heading>{title(stars)}</Heading>
+  <p>{summary(score)}</p>
+  if session.has_beaten_record { <p class="record">"That's a new best."</p> }
+  <div class="row">
+    if stars < 3 {
+      <button on.click={session.watch_cellarer()}>"Show me"</button>
+    }
+    <button class.primary={stars == 0} on.click={session.restart()}>"Try again"</button>
+    if session.next_level is some(next) {
+      <button class.primary={stars > 0} on.click={session.start(next)}>"Next crypt"</button>
+    }
+  </div>
+}
+
+view CellarersGame(score: Score) {
+  <Heading>"That's how the cellarer does it"</Heading>
+  <p>{summary(score)}</p>
+  <div class="row"><button class="primary" on.click={session.restart()}>"Your turn"</button></div>
 }

@@ -72,3 +72,25 @@ test "records that can't be read are ignored" {
   tab.reload()
   expect tab.is_visible("The Undercroft, 0 stars")
 }
+
+test "the cellarer clears the crypt, and the player gets no stars for it" {
+  tab = open_game()
+  tab.click("Watch the cellarer")
+  wait(1s)
+  expect is_flooding(tab)
+    and tab.is_visible("The cellarer is playing. Hold to start a game of your own.")
+  wait(15s)
+  expect tab.texts(css("dialog h2")) == ["That's how the cellarer does it"]
+  expect tab.texts(css(".deliveries dd")) == ["3 of 3"] and tab.count(css(".earned")) == 0
+  tab.click("Your turn")
+  wait(1s)
+  expect buckets(tab) == [6000, 0, 0, 6000]
+}
+
+test "a player who interrupts the cellarer starts from a dry crypt" {
+  tab = open_game()
+  tab.press("w")
+  wait(5s)
+  hold_for(tab, 1s)
+  expect buckets(tab) == [5516, 484, 0, 6000]
+}

@@ -12,15 +12,14 @@ const margin = 3
 
 const patience_ticks = 300 * ticks_per_second
 
-pub type Cellarer { is_holding: Bool = false, ticks: Int = 0 }
+pub type Cellarer { pub readonly is_holding: Bool = false, ticks: Int = 0 }
 
 pub fn Cellarer.new() -> Cellarer { Cellarer {} }
 
-// Says whether he holds the sluice open for the next tick.
-pub fn Cellarer.decide(edit self, game: Game) -> Bool {
+pub fn Cellarer.play_tick(edit self, edit game: Game) {
   if @ticks % reaction_ticks == 0 { @is_holding = wants_water(game) }
   @ticks += 1
-  @is_holding
+  game.tick(@is_holding)
 }
 
 fn wants_water(game: Game) -> Bool {
@@ -55,6 +54,6 @@ fn chamber_to_leave(game: Game, x: Int) -> Int {
 // Returns the game as it ended, or as it stood when he gave up.
 pub fn play(level: Level) -> Game {
   var game = Game(level), cellarer = Cellarer()
-  while not game.is_over() and cellarer.ticks < patience_ticks { game.tick(cellarer.decide(game)) }
+  while not game.is_over() and cellarer.ticks < patience_ticks { cellarer.play_tick(edit game) }
   game
 }
