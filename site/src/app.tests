@@ -1,4 +1,4 @@
-import test_tabs { css, wait }
+import test_tabs { css, open_blank_tab, wait }
 import ./helpers { buckets, hold_for, is_flooding, open_game }
 
 with test_tabs
@@ -54,4 +54,23 @@ test "leaving the page shuts the sluice and pauses, and the next hold carries on
   tab.key_up("space")
   hold_for(tab, 1s)
   expect buckets(tab) == [5032, 968, 0, 6000]
+}
+
+test "tonight's crypt goes by the player's own date" {
+  tab = open_blank_tab()
+  tab.set_time_zone("Pacific/Honolulu")
+  tab.visit("/")
+  tab.click("Tonight's crypt, 0 stars")
+  expect tab.texts(css("hgroup p")) == ["The crypt for 2027-02-28"]
+}
+
+test "a page that's left open gets the next night's crypt, and keeps the one that's chosen" {
+  tab = open_game()
+  tab.click("Tonight's crypt, 0 stars")
+  tab.hide()
+  wait(16h)
+  tab.show()
+  expect tab.texts(css("hgroup p")) == ["The crypt for 2027-03-01"]
+  tab.click("Tonight's crypt, 0 stars")
+  expect tab.texts(css("hgroup p")) == ["The crypt for 2027-03-02"]
 }

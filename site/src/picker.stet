@@ -1,21 +1,26 @@
 // The row of crypts to choose from.
+import icons { Icon }
 import ./rules/game { Level }
 import ./rules/levels
 import ./session
+import ./tonight
 
 pub view Picker() {
   <nav aria-label="Crypts">
-    for i, level in levels.all key i { <Choice level={level}>"{i + 1}"</Choice> }
+    for i, level in levels.all key i {
+      <Choice level={level} label={level.name}>"{i + 1}"</Choice>
+    }
+    <Choice level={tonight.level} label="Tonight's crypt"><Icon name={icons.moon}/></Choice>
   </nav>
 }
 
-view Choice(level: Level, children: view()) {
+view Choice(level: Level, label: Str, children: view()) {
   stars = session.records.stars(level.name)
 
   <button
-    aria-label="{level.name}, {stars.with_noun("star", "stars")}"
+    aria-label="{label}, {stars.with_noun("star", "stars")}"
     aria-current={level.name == session.level.name}
-    data-tip={level.name}
+    data-tip={label}
     on.click={session.start(level)}
   >
     children()

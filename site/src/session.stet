@@ -4,6 +4,7 @@ import ./rules/cellarer { Cellarer }
 import ./rules/game { Game, Level, ticks_per_second }
 import ./rules/levels
 import ./rules/scores { Records, Score }
+import ./tonight
 
 const tick_ms = 1000.0 / F64(ticks_per_second)
 
@@ -31,7 +32,11 @@ pub live is_watching = @demonstrator is not none
 live is_held = @demonstrator?.is_holding else (not @grips.is_empty())
 pub live is_flooding = @phase == :playing and @is_held
 
-pub live next_level: Level? = levels.after(@level)
+// Tonight's crypt follows the last of the abbey's, and nothing follows that.
+pub live next_level: Level? = {
+  place = levels.all.find_where(it => it.name == @level.name)
+  place.map(i => levels.all.get(i + 1) else tonight.level)
+}
 
 pub fn start(take chosen: Level) {
   @game = Game(chosen)

@@ -109,8 +109,3 @@ pub const all: List<Level> = [
     barrels: [750, 690, 550, 495, 400, 345, 200, 148, 96, 44],
   },
 ]
-
-pub fn after(level: Level) -> Level? {
-  place = try all.find_where(it => it.name == level.name)
-  all.get(place + 1)
-}
