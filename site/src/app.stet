@@ -5,6 +5,7 @@ import ./picker { Picker }
 import ./rules/advice { advise }
 import ./rules/scores { Score }
 import ./session
+import ./sound
 import ./stage { Stage }
 import ./tally { Buckets, Deliveries }
 import ./verdict { Verdict }
@@ -22,10 +23,13 @@ view Page() {
   <main
     class="dark"
     on.keydown={
+      sound.wake()
       controls.press_key(event)
       commands.press_key(event)
     }
     on.keyup={controls.release_key(event)}
+    on.pointerdown={sound.wake()}
+    on.pointerup={sound.wake()}
   >
     <header>
       <hgroup><h1>"Barrels in the Crypt"</h1><p>{session.level.name}</p></hgroup>

@@ -3,13 +3,15 @@ import icons { Icon }
 import widgets/dialog
 import widgets/shortcuts
 import ./session
+import ./sound
 
-type Command = pause | restart | watch | help
+type Command = pause | restart | watch | mute | help
 
 const keys: List<shortcuts.Command<Command>> = [
   shortcuts.Command { id: Command.pause, label: "Pause or carry on", keys: "p" },
   shortcuts.Command { id: Command.restart, label: "Start over", keys: "r" },
   shortcuts.Command { id: Command.watch, label: "Watch the cellarer", keys: "w" },
+  shortcuts.Command { id: Command.mute, label: "Turn the sound off or on", keys: "m" },
   shortcuts.Command { id: Command.help, label: "How to play", keys: "?" },
 ]
 
@@ -25,6 +27,7 @@ fn run(command: Command) {
     :pause => if session.phase == :paused { session.resume() } else { session.pause() }
     :restart => session.restart()
     :watch => session.watch_cellarer()
+    :mute => sound.toggle()
     :help => {
       session.pause()
       @shows_help = true
@@ -45,6 +48,9 @@ pub view Toolbar() {
     </Tool>
     <Tool command={:restart} label="Start over"><Icon name={icons.rotate_ccw}/></Tool>
     <Tool command={:watch} label="Watch the cellarer"><Icon name={icons.eye}/></Tool>
+    <Tool command={:mute} label="Turn the sound {if sound.is_muted { "on" } else { "off" }}">
+      <Icon name={if sound.is_muted { icons.volume_x } else { icons.volume_2 }}/>
+    </Tool>
     <Tool command={:help} label="How to play"><Icon name={icons.circle_question_mark}/></Tool>
   </div>
   if @shows_help { <Help/> }

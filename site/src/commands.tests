@@ -45,3 +45,12 @@ test "the help pauses the game, and forgets a key that was held" {
   tab.press("p")
   expect not is_flooding(tab)
 }
+
+test "the sound stays off after a reload" {
+  tab = open_game()
+  tab.click("Turn the sound off")
+  tab.reload()
+  expect tab.is_visible("Turn the sound on")
+  tab.press("m")
+  expect tab.is_visible("Turn the sound off")
+}

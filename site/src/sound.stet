@@ -1,0 +1,98 @@
+// The rush of the sluice, a plop as each barrel clears a wall, and a bell as each is delivered.
+import browser
+import random
+import storage
+import ./session
+
+// The bells climb a pentatonic scale, in semitones.
+const scale = [0, 2, 4, 7, 9]
+const lowest_bell_hertz = 294.0
+const noise_rate = 22_050
+
+live muted = storage.slot("muted", false)
+pub live is_muted = @muted.value
+
+var audio: AudioContext? = none
+var rush: GainNode? = none
+
+live delivered = session.game.delivered()
+live crossings = session.game.barrels.sum(x => session.level.crypt.chamber_at(x))
+
+pub fn toggle() { @muted.set(not @is_muted) }
+
+// A browser allows sound only after a press, and a finger's counts only once it's lifted. So this
+// is called at both ends of every press.
+pub action wake() {
+  overlap if running
+
+  if @audio is none and window.supports("AudioContext") {
+    context = AudioContext()
+    @rush = start_rush(context)
+    @audio = context
+  }
+
+  // If the browser refuses, the game carries on in silence.
+  if @audio is some(audio) and audio.state != :running {
+    await audio.resume() catch _ {}
+  }
+}
+
+fn start_rush(context: AudioContext) -> GainNode {
+  var rng = random.new(1)
+  samples = List.filled_by(noise_rate * 2, _ => F32(rng.float() * 2.0 - 1.0))
+  buffer = AudioBuffer(length: samples.size, sample_rate: noise_rate)
+  buffer.copy_to_channel(samples, 0)
+  noise = AudioBufferSourceNode(context, buffer: buffer, loop_value: true)
+  muffle = BiquadFilterNode(context, frequency: 750, type: :lowpass)
+  volume = GainNode(context, gain: 0)
+  noise.connect(muffle)
+  muffle.connect(volume)
+  volume.connect(context.destination)
+  noise.start()
+  volume
+}
+
+task follow_sluice {
+  restart on session.is_flooding, session.phase, @is_muted
+
+  context = @audio else return
+  volume = @rush else return
+  is_silent = @is_muted or session.phase != :playing
+  loudness = if is_silent { 0.0 } else if session.is_flooding { 0.22 } else { 0.025 }
+  volume.gain.set_target_at_time(loudness, context.current_time, 0.07)
+}
+
+task follow_barrels {
+  run while session.phase == :playing or session.phase == :ending
+
+  loop {
+    (delivered_before, crossings_before) = (@delivered, @crossings)
+    await until @delivered != delivered_before or @crossings != crossings_before
+    if @delivered > delivered_before { ring_bell(@delivered - 1) }
+    if @crossings > crossings_before { play_tone(170.0, 520.0, 0.16, 0.16) }
+  }
+}
+
+fn ring_bell(step: Int) {
+  semitones = scale[step % scale.size] + step / scale.size * 12
+  pitch = lowest_bell_hertz * (F64(semitones) / 12.0).exp2()
+  for overtone in [1.0, 2.0, 2.76, 5.4] {
+    play_tone(pitch * overtone, pitch * overtone, 0.16 / overtone, 2.4 / overtone)
+  }
+}
+
+fn play_tone(from_hertz: F64, to_hertz: F64, loudness: F64, seconds: F64) {
+  if @is_muted { return }
+  context = @audio else return
+  now = context.current_time
+  tone = OscillatorNode(context)
+  tone.frequency.set_value_at_time(from_hertz, now)
+  tone.frequency.exponential_ramp_to_value_at_time(to_hertz, now + seconds)
+  volume = GainNode(context)
+  volume.gain.set_value_at_time(loudness, now)
+  volume.gain.exponential_ramp_to_value_at_time(0.001, now + seconds)
+  tone.connect(volume)
+  volume.connect(context.destination)
+  tone.start(now)
+  tone.stop(now + seconds)
+}
