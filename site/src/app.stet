@@ -28,7 +28,7 @@ view Page() {
       commands.press_key(event)
     }
     on.keyup={controls.release_key(event)}
-    on.pointerdown={sound.wake()}
+    on.pointerdown={if not event.touch { sound.wake() }}
     on.pointerup={sound.wake()}
   >
     <header>

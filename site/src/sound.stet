@@ -20,8 +20,7 @@ live crossings = session.game.barrels.sum(x => session.level.crypt.chamber_at(x)
 
 pub fn toggle() { @muted.set(not @is_muted) }
 
-// A browser allows sound only after a press, and a finger's counts only once it's lifted. So this
-// is called at both ends of every press.
+// A browser allows sound only after a press, and a finger's counts only once it's lifted.
 pub action wake() {
   overlap if running
 
