@@ -56,6 +56,7 @@ h1 {
 
 .stage {
   position: relative;
+  container-type: inline-size;
   aspect-ratio: 1200 / 620;
   overflow: hidden;
   border-radius: 10px;
@@ -67,6 +68,28 @@ h1 {
   inset: 0;
   width: 100%;
   height: 100%;
+}
+
+.banner {
+  position: absolute;
+  top: 20%;
+  left: 50%;
+  display: grid;
+  width: max-content;
+  max-width: 92%;
+  padding: 0.6em 1.4em 0.7em;
+  border: 1px solid #8a6f45;
+  border-radius: 10px;
+  background: #17121be6;
+  font-size: clamp(0.7rem, 1.5cqw, 1.3rem);
+  text-align: center;
+  translate: -50%;
+  pointer-events: none;
+}
+
+.banner strong {
+  color: var(--candle);
+  font-size: 1.45em;
 }
 
 .handle {
@@ -115,6 +138,11 @@ dialog {
   border: 1px solid #6a5537;
   background: #1b1620;
   color: var(--parchment);
+}
+
+dialog p {
+  color: inherit;
+  text-wrap: pretty;
 }
 
 dialog h2 {

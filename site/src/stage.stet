@@ -58,6 +58,7 @@ fn tide() -> Tide {
 }
 
 fn animate(canvas: HTMLCanvasElement) {
+  prefers_stillness = Window.matches_media("(prefers-reduced-motion: reduce)")
   var scene = Scene {}
   var last_frame = await Window.next_frame()
   loop {
@@ -65,11 +66,13 @@ fn animate(canvas: HTMLCanvasElement) {
     now = await Window.next_frame()
     scene.advance((now - last_frame) / 1000.0, tide(), session.game.delivered())
     last_frame = now
+
+    // Holding the scene's clock still stops the ripples and the spray, and not the game.
+    if prefers_stillness { scene.seconds = 0.0 }
   }
 }
 
 fn paint(pen: Pen, game: Game, scene: Scene) {
-  guides.draw_bands(pen, game)
   casks.draw(pen, game, scene)
   flood.draw(pen, game.water, scene)
 
@@ -78,6 +81,7 @@ fn paint(pen: Pen, game: Game, scene: Scene) {
   casks.draw(pen, game, scene)
   pen.global_alpha = 1
   brothers.draw(pen, game, scene)
+  guides.draw_bands(pen, game)
   guides.draw_signs(pen, game, scene)
 }
 
@@ -91,6 +95,17 @@ pub view Stage() {
         aria-label="The crypt, seen from the side"
         on.mount={await animate(element)}
       ></canvas>
+      if session.phase == :ready {
+        <Banner title="Float the cider to the door">
+          "Hold Space, or press here, to flood the crypt. Let go to drain it."
+        </Banner>
+      } else if session.phase == :paused {
+        <Banner title="Paused">"Not a drop moves until you're back."</Banner>
+      }
     </div>
   </Handle>
+}
+
+view Banner(title: Str, children: view()) {
+  <div class="banner"><strong>{title}</strong><span>children()</span></div>
 }

@@ -43,23 +43,36 @@ pub view Verdict() {
   }
 }
 
-// The focus starts here, so that a Space meant for the sluice doesn't press a button.
-view Heading(children: view()) {
-  <h2 id="verdict" tabindex="-1" autofocus>children()</h2>
+// The focus starts here, so that a Space meant for the sluice doesn't press a button. Enter
+// does what the main button does.
+view Heading(children: view(), on.enter) {
+  <h2 id="verdict" tabindex="-1" autofocus on.keydown.enter={if not event.repeat { on.enter() }}>
+    children()
+  </h2>
+}
+
+fn move_on(stars: Int) {
+  if stars > 0 and session.next_level is some(next) {
+    session.start(next)
+  } else {
+    session.restart()
+  }
 }
 
 view PlayersGame(score: Score) {
   stars = score.stars()
 
   <Stars count={stars}/>
-  <Heading>{title(stars)}</Heading>
+  <Heading on.enter={move_on(stars)}>{title(stars)}</Heading>
   <p>{summary(score)}</p>
   if session.has_beaten_record { <p class="record">"That's a new best."</p> }
   <div class="row">
     if stars < 3 {
       <button on.click={session.watch_cellarer()}>"Show me"</button>
     }
-    <button class.primary={stars == 0} on.click={session.restart()}>"Try again"</button>
+    <button class.primary={stars == 0 or session.next_level is none} on.click={session.restart()}>
+      "Try again"
+    </button>
     if session.next_level is some(next) {
       <button class.primary={stars > 0} on.click={session.start(next)}>"Next crypt"</button>
     }
@@ -67,7 +80,7 @@ view PlayersGame(score: Score) {
 }
 
 view CellarersGame(score: Score) {
-  <Heading>"That's how the cellarer does it"</Heading>
+  <Heading on.enter={session.restart()}>"That's how the cellarer does it"</Heading>
   <p>{summary(score)}</p>
   <div class="row"><button class="primary" on.click={session.restart()}>"Your turn"</button></div>
 }

@@ -94,3 +94,12 @@ test "a player who interrupts the cellarer starts from a dry crypt" {
   hold_for(tab, 1s)
   expect buckets(tab) == [5516, 484, 0, 6000]
 }
+
+test "Enter moves on from the verdict, and doesn't open the next crypt's sluice" {
+  tab = open_game()
+  clear_first_crypt(tab)
+  tab.press("enter")
+  wait(1s)
+  expect tab.texts(css("hgroup p")) == ["The Low Arch"] and buckets(tab) == [6000, 0, 0, 6000]
+  expect tab.is_visible("Float the cider to the door")
+}

@@ -7,7 +7,7 @@ import ./brush { Pen }
 import ./frame
 import ./scene { Scene }
 
-const band_length = 92.0
+const band_reach = 84.0
 
 table light(passage: Passage) -> Str {
   :too_shallow => "255 200 90"
@@ -24,13 +24,16 @@ pub fn draw_bands(pen: Pen, game: Game) {
 // A barrel can cross the wall while the surface is inside this band.
 fn draw_band(pen: Pen, wall: Wall, is_clear: Bool) {
   (top, bottom) = (frame.y(barrels.highest_level(wall)), frame.y(barrels.lowest_level(wall)))
-  (from, to) = (frame.x(wall.x()) - band_length, frame.x(wall.x()) + frame.half_wall)
-  green = pen.create_linear_gradient(from, 0, from + 50.0, 0)
-  green.add_color_stop(0, "rgb({light(:clear)} / 0)")
-  green.add_color_stop(1, "rgb({light(:clear)} / {if is_clear { 1.0 } else { 0.6 }})")
+  (from, to) = (frame.x(wall.x()) - band_reach, frame.x(wall.x()) + band_reach)
+  strength = if is_clear { 1.0 } else { 0.7 }
+  green = pen.create_linear_gradient(from, 0, to, 0)
+  for (along, opacity) in [(0.0, 0.0), (0.2, strength), (0.8, strength), (1.0, 0.0)] {
+    green.add_color_stop(along, "rgb({light(:clear)} / {opacity})")
+  }
+
   pen.fill_style = green
   for edge in [top, bottom] { pen.fill_rect(from, edge - 1.0, to - from, 2) }
-  pen.global_alpha = 0.28
+  pen.global_alpha = 0.2
   pen.fill_rect(from, top, to - from, bottom - top)
   pen.global_alpha = 1
 }

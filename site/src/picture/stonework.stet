@@ -133,7 +133,10 @@ fn draw_archway(pen: Pen, x: F64, crown: F64, sill: F64) {
   pen.fill_style = "#110e11"
   pen.fill()
   pen.restore()
-  box(pen, x - 44.0, sill, 88.0, 5.0, "#4d4237")
+
+  // A barrel that's stranded half over the wall is seen to rest on this ledge.
+  brush.polygon(pen, [(x - 40.0, sill), (x + 40.0, sill), (x, sill + 26.0)], "#4d4237")
+  box(pen, x - 44.0, sill, 88.0, 5.0, "#7c6f5c")
 }
 
 fn draw_drains(pen: Pen, crypt: Crypt) {
