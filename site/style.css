@@ -24,7 +24,7 @@ main {
   grid-template-columns: minmax(0, 1fr);
   align-content: center;
   gap: 10px;
-  width: min(100% - 24px, max((100dvh - var(--surround)) * 1200 / 620, 720px), 1600px);
+  width: min(100% - 24px, max((100dvh - var(--surround)) * 1200 / 620, 850px), 1600px);
   min-height: 100dvh;
   margin-inline: auto;
   padding: 8px 0;
@@ -185,3 +185,47 @@ dialog.help { width: 34rem; }
 .too-shallow { color: rgb(255 200 90); }
 .clear { color: rgb(120 240 150); }
 .too-high { color: rgb(255 110 95); }
+
+.turn-hint { display: none; }
+
+@media (max-width: 1000px), (max-height: 700px) {
+  main > footer { grid-template-columns: 3fr auto 2fr; column-gap: 16px; }
+  button.big { width: 11rem; }
+}
+
+/* On a phone that's upright, the button goes at the bottom, under the thumb. */
+@media (max-width: 860px) and (orientation: portrait) {
+  main { gap: 16px; }
+  h1 { font-size: 1.2rem; }
+  main > header { column-gap: 0; }
+  main > header nav { order: 1; width: 100%; }
+  main > footer { grid-template-columns: minmax(0, 1fr); }
+  main > footer > :is(.handle, .big) { order: 1; }
+  button.big { width: 100%; height: 104px; }
+  .toolbar button { width: 34px; min-width: 0; padding: 0; }
+  .stage { margin-inline: -12px; border-radius: 0; }
+  .banner { top: 3%; }
+  .caption { min-height: 2lh; font-size: 0.95rem; }
+  .turn-hint { display: block; margin: 0; font-size: 0.8rem; text-align: center; }
+}
+
+/* In a low window, such as a phone on its side, the controls go beside the picture. */
+@media (max-height: 640px) and (orientation: landscape) {
+  main {
+    grid-template-columns: minmax(0, calc((100dvh - 92px) * 1200 / 620)) 204px;
+    justify-content: center;
+    gap: 4px 10px;
+    width: calc(100% - 16px);
+    padding: 4px 0;
+  }
+
+  h1 { font-size: 1.05rem; }
+  hgroup p, .caption { font-size: 0.85rem; }
+  main > header { flex-wrap: nowrap; white-space: nowrap; }
+  main > header nav { min-width: 0; }
+  main > header, .caption { grid-column: 1 / -1; }
+  main > footer { grid-area: 2 / 2; grid-template-columns: minmax(0, 1fr); --figure-size: 0.85rem; }
+  main > footer > :is(.handle, .big) { order: 1; }
+  button.big { width: 100%; height: 100px; }
+  .toolbar button { width: 34px; min-width: 0; padding: 0; }
+}

@@ -47,6 +47,7 @@ view Page() {
       }
       <Deliveries/>
     </footer>
+    <p class="turn-hint muted">"Turn your screen sideways for a larger crypt."</p>
     if session.phase == :over { <Verdict/> }
     <tooltips.Tooltips/>
   </main>

@@ -74,3 +74,14 @@ test "a page that's left open gets the next night's crypt, and keeps the one tha
   tab.click("Tonight's crypt, 0 stars")
   expect tab.texts(css("hgroup p")) == ["The crypt for 2027-03-02"]
 }
+
+test "the picture and the button both fit on a phone, a tablet and a laptop" {
+  tab = open_game()
+  for (width, height) in [(360, 740), (844, 390), (667, 375), (820, 1180), (1366, 650)] {
+    tab.resize(width, height)
+    expect not tab.overflows_horizontally(css("html"))
+    for box in tab.bounding_boxes(css("#crypt, #sluice")) {
+      expect box.y >= 0.0 and box.y + box.height <= F64(height)
+    }
+  }
+}

@@ -41,3 +41,9 @@ button[aria-current="true"] {
   color: var(--candle);
   text-shadow: 0 0 0.4em #f3a83f88;
 }
+
+button :global(svg) {
+  width: 1em;
+  height: 1em;
+  margin: 0;
+}

@@ -2,11 +2,11 @@ dl, dd { margin: 0; }
 
 dt {
   color: #b3a794;
-  font-size: 0.85rem;
+  font-size: min(0.85rem, var(--figure-size, 1rem) * 0.9);
 }
 
 dd {
-  font-size: 1.35rem;
+  font-size: var(--figure-size, 1.35rem);
   font-variant-numeric: lining-nums tabular-nums;
   font-weight: 700;
   line-height: 1.15;
@@ -17,7 +17,11 @@ dd {
 .in-crypt { color: #519fd6; }
 .drain { color: #968fa8; }
 
-.buckets { max-width: 24rem; }
+.buckets {
+  width: 100%;
+  max-width: 24rem;
+  margin-inline: auto;
+}
 
 .buckets dl {
   display: grid;
