@@ -1,6 +1,6 @@
 // The water, wherever it's standing or falling.
 import browser
-import ../rules/crypt { Crypt, bay, brim }
+import ../rules/crypt { Crypt, Wall, bay, brim }
 import ../rules/water { Water }
 import ./brush { Pen, box, scatter }
 import ./frame { Rect, floor, half_wall }
@@ -107,28 +107,10 @@ fn draw_motes(pen: Pen, pool: Rect, scene: Scene) {
 }
 
 fn draw_inflow(pen: Pen, water: Water, scene: Scene) {
-  draw_stream(
-    pen,
-    frame.spout_x,
-    frame.spout_y,
-    frame.y(water.levels[0]),
-    15.0 * scene.inflow,
-    scene,
-  )
-  for i, wall in water.crypt.walls[..water.filling_pool().first] {
-    if water.levels[i + 1] == wall.top { continue }
-    (x, top, thickness) = (frame.x(wall.x()), frame.y(wall.top), 9.0 * scene.inflow)
-    lip = x + half_wall
-    crest = [
-      (x - half_wall - 8.0, top),
-      (x, top - thickness / 2.5),
-      (lip + thickness / 2.0, top - thickness / 4.0),
-      (lip + thickness, top + 4.0),
-      (lip, top + 4.0),
-      (lip, top),
-    ]
-    brush.polygon(pen, crest, foam)
-    draw_stream(pen, lip + thickness / 2.0, top, frame.y(water.levels[i + 1]), thickness, scene)
+  surfaces = water.levels.map(level => frame.y(level))
+  draw_stream(pen, frame.spout_x, frame.spout_y, surfaces[0], 15.0 * scene.inflow, scene)
+  for i in water.spilling_walls() {
+    draw_spill(pen, water.crypt.walls[i], surfaces[i + 1], scene)
   }
 
   if water.levels.all(level => level == brim) {
@@ -136,6 +118,18 @@ fn draw_inflow(pen: Pen, water: Water, scene: Scene) {
     box(pen, frame.right, lip, frame.overflow_x - frame.right, 5.0, falling)
     draw_stream(pen, frame.overflow_x, lip, drain_surface(water), 9.0 * scene.inflow, scene)
   }
+}
+
+fn draw_spill(pen: Pen, wall: Wall, landing: F64, scene: Scene) {
+  (x, top, thickness) = (frame.x(wall.x()), frame.y(wall.top), 9.0 * scene.inflow)
+  lip = x + half_wall
+  pen.begin_path()
+  pen.move_to(x - half_wall - 8.0, top)
+  pen.quadratic_curve_to(lip + thickness, top - thickness, lip + thickness, top + 4.0)
+  pen.line_to(lip, top)
+  pen.fill_style = foam
+  pen.fill()
+  draw_stream(pen, lip + thickness / 2.0, top, landing, thickness, scene)
 }
 
 fn draw_outflow(pen: Pen, water: Water, scene: Scene) {

@@ -80,6 +80,12 @@ pub fn Water.filling_pool(self) -> Pool {
   Pool { first, last }
 }
 
+// Lists the walls that water from the sluice falls over on its way, and not those that are drowned.
+pub fn Water.spilling_walls(self) -> List<Int> {
+  on_the_way = List.filled_by(@filling_pool().first, wall => wall)
+  on_the_way.filter(wall => @levels[wall + 1] < @levels[wall])
+}
+
 // Finds the chambers that are joined to this one by water that tops their walls.
 pub fn Water.pool_around(self, chamber: Int) -> Pool {
   require 0 <= chamber < @levels.size

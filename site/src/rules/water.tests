@@ -36,6 +36,14 @@ test "chambers drain together only until their wall comes out of the water" {
   expect water.drain == 880 - 60 - 360
 }
 
+test "water falls only over a wall whose far side is lower" {
+  var steps = three_chambers(30, 10), drowned = three_chambers(10, 30)
+  pour_until(edit steps, 204)
+  pour_until(edit drowned, 324)
+  expect steps.levels == [30, 10, 2] and steps.spilling_walls() == [0, 1]
+  expect drowned.levels == [30, 30, 2] and drowned.spilling_walls() == [1]
+}
+
 test "a full crypt overflows into the drain" {
   var water = three_chambers(10, 30)
   pour_until(edit water, 10_000)
