@@ -85,3 +85,11 @@ test "the picture and the button both fit on a phone, a tablet and a laptop" {
     }
   }
 }
+
+test "random clicks, keys and reloads leave the buckets adding up" {
+  set_time_limit(120s)
+  tab = open_game()
+  tab.run_random_steps(40)
+  figures = buckets(tab)
+  expect figures[..3].sum() == figures[3]
+}

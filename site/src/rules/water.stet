@@ -120,6 +120,15 @@ pub fn Water.pour(edit self) -> Int {
   claim @cistern == old @cistern - result and (result > 0) == (old @cistern > 0)
   claim every i, level in old @levels { level <= @levels[i] <= level + 1 }
 
+  claim @drain == old @drain or @cistern == 0 or @levels.all(level => level == brim)
+
+  // Two chambers rise together only if that leaves water over the wall between them.
+  claim every i, wall in @crypt.walls {
+    if @levels[i] > (old @levels)[i] and @levels[i + 1] > (old @levels)[i + 1] {
+      @levels[i] > wall.top
+    }
+  }
+
   // Nothing gets past a wall until the water has reached its top.
   claim every i, wall in @crypt.walls {
     if (old @levels)[i] < wall.top {
