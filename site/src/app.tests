@@ -93,3 +93,11 @@ test "random clicks, keys and reloads leave the buckets adding up" {
   figures = buckets(tab)
   expect figures[..3].sum() == figures[3]
 }
+
+test "a right click doesn't start the game" {
+  tab = open_game()
+  tab.right_click(css("#crypt"))
+  expect tab.is_visible("Float the cider to the door")
+  tab.click(css("#crypt"))
+  expect not tab.is_visible("Float the cider to the door")
+}

@@ -25,10 +25,10 @@ pub fn buckets(tab: BrowserTab) -> List<Int> {
     .map(text => text.replace(",", "").to_int() else panic("not a number"))
 }
 
-// Reads the moving part of the picture, in the picture's own units.
-pub fn paint_at(tab: BrowserTab, x: F64, y: F64) -> TestColor {
-  scale = tab.bounding_box(css("#crypt")).width / frame.width
-  tab.color_at(css("#crypt"), x * scale, y * scale)
+// Reads one of the two canvases, in the picture's own units.
+pub fn paint_at(tab: BrowserTab, x: F64, y: F64, canvas: Str = "#crypt") -> TestColor {
+  scale = tab.bounding_box(css(canvas)).width / frame.width
+  tab.color_at(css(canvas), x * scale, y * scale)
 }
 
 // One long flood and a wait are enough to clear the first crypt.

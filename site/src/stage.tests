@@ -72,3 +72,14 @@ test "delivered barrels are stacked on the cart" {
   clear_first_crypt(tab)
   expect places.map(x => is_wood(tab, x, 113.0)) == [true, true, true, false]
 }
+
+test "choosing a crypt draws its own walls, each with a gap from its top to its arch" {
+  tab = open_game()
+  tab.click("The Low Arch, 0 stars")
+  wait(1s)
+
+  // The second wall is at x = 750, and is open from 30 inches up to 115.
+  is_pale =
+    [422.0, 428.0, 507.0, 513.0].map(y => paint_at(tab, 750.0, y, canvas: "#backdrop").r > 200)
+  expect is_pale == [true, false, false, true]
+}

@@ -103,3 +103,12 @@ test "Enter moves on from the verdict, and doesn't open the next crypt's sluice"
   expect tab.texts(css("hgroup p")) == ["The Low Arch"] and buckets(tab) == [6000, 0, 0, 6000]
   expect tab.is_visible("Float the cider to the door")
 }
+
+test "the last of the abbey's crypts leads to tonight's" {
+  set_time_limit(120s)
+  tab = open_game()
+  tab.click("The Abbot's Vault, 0 stars")
+  hold_for(tab, 34s)
+  tab.click("Next crypt")
+  expect tab.texts(css("hgroup p")) == ["The crypt for 2027-03-01"]
+}
