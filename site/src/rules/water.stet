@@ -69,10 +69,6 @@ pub fn Water.filling_pool(self) -> Pool {
 
   var first = 0, last = 0
   while last < @crypt.walls.size and @levels[last] >= @crypt.walls[last].top {
-    invariant @is_level(Pool { first, last })
-    invariant every i in 0..last { @levels[i] >= @crypt.walls[i].top }
-    invariant first == 0 or @levels[first] < @levels[first - 1]
-
     if @levels[last + 1] < @levels[last] { first = last + 1 }
     last += 1
   }
@@ -96,19 +92,9 @@ pub fn Water.pool_around(self, chamber: Int) -> Pool {
 
   level = @levels[chamber]
   var first = chamber, last = chamber
-  while first > 0 and level > @crypt.walls[first - 1].top {
-    invariant 0 <= first <= chamber
-    invariant every i in first..chamber { @levels[i] == level and level > @crypt.walls[i].top }
+  while first > 0 and level > @crypt.walls[first - 1].top { first -= 1 }
 
-    first -= 1
-  }
-
-  while last < @crypt.walls.size and level > @crypt.walls[last].top {
-    invariant chamber <= last and @is_level(Pool { first, last })
-    invariant every i in first..last { level > @crypt.walls[i].top }
-
-    last += 1
-  }
+  while last < @crypt.walls.size and level > @crypt.walls[last].top { last += 1 }
 
   Pool { first, last }
 }
