@@ -1,6 +1,6 @@
 // How barrels float and drift. A barrel is just the place of its middle, and a list of them starts
 // with the one that's nearest the door.
-import ./crypt { Wall, door_x, wall_thickness }
+import ./crypt { Wall, bay, door_x, wall_thickness }
 import ./water { Water }
 
 pub const length = 48
@@ -41,6 +41,14 @@ pub fn are_in_line(barrels: [Place]) -> Bool {
   }
 }
 
+// Checking neighbors is enough: any two barrels that are still in the crypt are a length apart.
+pub proof fn none_overlap(barrels: [Place], ahead: Int, behind: Int) {
+  require are_in_line(barrels) and 0 <= ahead < behind < barrels.size
+  claim barrels[ahead] == door_x or barrels[ahead] - barrels[behind] >= length
+
+  if ahead + 1 < behind { none_overlap(barrels, ahead, behind - 1) }
+}
+
 // Says what a barrel is doing, or what keeps it from moving.
 pub fn motion(water: Water, barrels: [Place], index: Int) -> Motion {
   x = barrels[index]
@@ -60,9 +68,9 @@ pub fn motion(water: Water, barrels: [Place], index: Int) -> Motion {
 // The rule in the brief's terms, apart from how `motion` works it out: there's water under the
 // barrel, and at any wall in its way there's room below and above it, judged from both sides.
 pub spec fn has_clearance(water: Water, x: Place) -> Bool {
-  level_at(water, x) > draft and every i, wall in water.crypt.walls {
-    is_in_the_way = x + 1 + length / 2 > wall.x() - wall_thickness / 2
-      and x - length / 2 < wall.x() + wall_thickness / 2
+  water.levels[water.crypt.chamber_at(x)] > draft and every i, wall in water.crypt.walls {
+    is_in_the_way = x + 1 + length / 2 > wall.at * bay - wall_thickness / 2
+      and x - length / 2 < wall.at * bay + wall_thickness / 2
     if is_in_the_way {
       every side in i..=i + 1 {
         water.levels[side] - draft > wall.top and water.levels[side] + freeboard < wall.arch
@@ -87,16 +95,26 @@ pub fn drift(water: Water, edit barrels: List<Place>) {
   }
 }
 
+// Whether any part of a barrel is over any part of this wall.
+spec fn is_over(wall: Wall, x: Place) -> Bool {
+  (x - wall.at * bay).abs() * 2 < length + wall_thickness
+}
+
 // How far a barrel's underside is from the floor. One that's caught partway over a wall rests on
 // the wall if the water falls, and is held under by the arch if it rises.
 pub fn keel_height(water: Water, x: Place) -> Int {
   // No barrel is ever inside the floor, a wall or an arch that it could fit under.
   claim result >= 0
   claim every wall in water.crypt.walls {
-    if (x - wall.x()).abs() < reach and wall.top + height <= wall.arch {
+    if is_over(wall, x) and wall.top + height <= wall.arch {
       wall.top <= result and result + height <= wall.arch
     }
   }
+
+  // One that has clearance floats at its draft, and so does one in the open, unless it's aground.
+  spec afloat = water.levels[water.crypt.chamber_at(x)] - draft
+  claim if has_clearance(water, x) { result == afloat }
+  claim if not water.crypt.walls.any(wall => is_over(wall, x)) { result == max(afloat, 0) }
 
   floating = level_at(water, x) - draft
   wall =

@@ -44,8 +44,41 @@ pub fn Crypt.end_bay(self, chamber: Int) -> Int {
 }
 
 // This is in bays, so it's also the number of buckets that raise the chamber by an inch.
-pub fn Crypt.width(self, chamber: Int) -> Int { @end_bay(chamber) - @start_bay(chamber) }
+pub fn Crypt.width(self, chamber: Int) -> Int {
+  require 0 <= chamber <= @walls.size
+  claim 2 <= result <= bays
+
+  @end_bay(chamber) - @start_bay(chamber)
+}
 
 pub fn Crypt.chamber_at(self, x: Int) -> Int {
+  // The walls before that chamber are just those whose middles x has reached.
+  claim 0 <= result <= @walls.size
+  claim every i, wall in @walls { (i < result) == (wall.at * bay <= x) }
+
   @walls.find_where(wall => x < wall.x()) else @walls.size
+}
+
+// Counts a chamber's share of the first `count` bays of floor, one bay at a time.
+spec fn Crypt.bays_in(self, chamber: Int, count: Int) -> Int {
+  require 0 <= count <= bays
+
+  if count == 0 { return 0 }
+  @bays_in(chamber, count - 1) + if @chamber_at((count - 1) * bay) == chamber { 1 } else { 0 }
+}
+
+// A chamber's width is the floor that lies in it, so the bucket total counts each bay once.
+pub proof fn width_is_floor(crypt: Crypt, chamber: Int) {
+  require 0 <= chamber <= crypt.walls.size
+  claim crypt.width(chamber) == crypt.bays_in(chamber, bays)
+
+  bays_so_far(crypt, chamber, bays)
+}
+
+proof fn bays_so_far(crypt: Crypt, chamber: Int, count: Int) {
+  require 0 <= chamber <= crypt.walls.size and 0 <= count <= bays
+  claim crypt.bays_in(chamber, count)
+    == min(count, crypt.end_bay(chamber)) - min(count, crypt.start_bay(chamber))
+
+  if count > 0 { bays_so_far(crypt, chamber, count - 1) }
 }
