@@ -1,11 +1,15 @@
 // How a game is judged, and the best that's been done in each crypt.
 import json { Json }
+import ./crypt { door_x }
 import ./game { Game }
 
 pub data Score { delivered: Size, barrels: Size, buckets_left: Int }
 Score is Json
 
 pub fn Score.new(game: Game) -> Score {
+  claim result.delivered == game.barrels.count(x => x == door_x)
+  claim result.barrels == game.barrels.size and result.buckets_left == game.water.cistern
+
   Score {
     delivered: game.delivered(),
     barrels: game.barrels.size,
@@ -14,7 +18,13 @@ pub fn Score.new(game: Game) -> Score {
 }
 
 pub fn Score.stars(self) -> Int {
+  // A star is earned for each whole third of the barrels.
+  claim 0 <= result <= 3
+  claim every star in 1..=3 { (result >= star) == (@delivered * 3 >= @barrels * star) }
+
+  // Nobody has three with a barrel left behind, or any for delivering nothing.
   claim (result == 3) == (@delivered >= @barrels)
+  claim if @delivered == 0 and @barrels > 0 { result == 0 }
 
   if @delivered >= @barrels { return 3 }
   if @delivered * 3 >= @barrels * 2 { return 2 }
@@ -23,6 +33,9 @@ pub fn Score.stars(self) -> Int {
 
 // Barrels count first, and water breaks a tie.
 pub fn Score.beats(self, other: Score) -> Bool {
+  claim if @delivered != other.delivered { result == (@delivered > other.delivered) }
+  claim if @delivered == other.delivered { result == (@buckets_left > other.buckets_left) }
+
   (@delivered, @buckets_left) > (other.delivered, other.buckets_left)
 }
 
@@ -34,6 +47,11 @@ pub fn Records.stars(self, name: Str) -> Int { @best.get(name)?.stars() else 0 }
 
 pub fn Records.add(edit self, name: Str, score: Score) {
   claim @best.get(name) is some(kept) and not score.beats(kept)
+
+  // No record is made up: each is the one from before, or else this score in this crypt.
+  claim every crypt, after in @best {
+    (old @best).get(crypt) == after or (crypt == name and after == score)
+  }
 
   // Playing again never costs anyone a record, here or in another crypt.
   claim every crypt, before in old @best {
