@@ -26,6 +26,8 @@ pub type Game {
 
 pub fn Game.new(level: Level) -> Game {
   claim result.water.total == level.cistern and result.water.cistern == level.cistern
+  claim result.water.crypt == level.crypt and result.barrels == level.barrels
+  claim result.water.levels.all(inches => inches == 0)
 
   Game {
     water: Water(level.crypt, level.cistern),
@@ -36,9 +38,17 @@ pub fn Game.new(level: Level) -> Game {
 
 pub fn Game.delivered(self) -> Int { @barrels.count(x => x == door_x) }
 
-pub fn Game.is_won(self) -> Bool { @delivered() == @barrels.size }
+pub fn Game.is_won(self) -> Bool {
+  claim result == @barrels.all(x => x == door_x)
 
-pub fn Game.is_over(self) -> Bool { @is_won() or @water.cistern == 0 }
+  @delivered() == @barrels.size
+}
+
+pub fn Game.is_over(self) -> Bool {
+  claim result == not (@water.cistern > 0 and @barrels.any(x => x < door_x))
+
+  @is_won() or @water.cistern == 0
+}
 
 // A barrel in a queue counts as drifting if the head of its queue is.
 pub fn Game.motion(self, barrel: Int) -> Motion {
@@ -49,8 +59,8 @@ pub fn Game.motion(self, barrel: Int) -> Motion {
 pub fn Game.tick(edit self, is_sluice_open: Bool) {
   claim @water.total == old @water.total and @water.crypt == old @water.crypt
 
-  // Nothing more is delivered once the cistern is empty.
-  claim if old @water.cistern == 0 { identical(self, old self) }
+  // Nothing more is delivered once the cistern is empty, and a win keeps the water that it had.
+  claim if old @water.cistern == 0 or old @is_won() { identical(self, old self) }
 
   // Only holding the sluice open spends water, and none ever comes back.
   claim @water.cistern <= old @water.cistern
@@ -65,6 +75,13 @@ pub fn Game.tick(edit self, is_sluice_open: Bool) {
   claim @barrels.size == old @barrels.size
   claim every i, x in old @barrels {
     @barrels[i] == x or (@barrels[i] == x + 1 and barrels.has_clearance(@water, x))
+  }
+
+  // Until the game is over, every barrel that has room and clearance does move.
+  claim every i, x in old @barrels {
+    has_room = i == 0 or @barrels[i - 1] == door_x or x + barrels.length < @barrels[i - 1]
+    is_free = x < door_x and has_room and barrels.has_clearance(@water, x)
+    if is_free and not old @is_over() { @barrels[i] == x + 1 }
   }
 
   if @is_over() { return }

@@ -54,3 +54,13 @@ test "the game is won when the last barrel reaches the door" {
   run(edit game, 60, false)
   expect game.is_won() and game.is_over()
 }
+
+test "a game that's won stays as it ended, whether the sluice is open or shut" {
+  var game = one_wall(240)
+  run(edit game, 400, true)
+  while not game.is_won() { game.tick(false) }
+  ended = game
+  expect ended.water.cistern > 0 and ended.water.in_crypt() > 0
+  run(edit game, 60, each(true, false))
+  expect game == ended
+}

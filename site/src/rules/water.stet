@@ -1,6 +1,6 @@
 // Where every bucket of water is. It moves an inch at a time across a whole pool, so levels that
 // are shared are exactly equal, and no bucket is ever split.
-import ./crypt { Crypt, Height, brim }
+import ./crypt { Crypt, Height, bays, brim }
 
 pub type Buckets = Int where 0 <= it <= 1_000_000
 
@@ -105,8 +105,11 @@ pub fn Water.pour(edit self) -> Int {
   claim @crypt == old @crypt and @total == old @total
   claim @cistern == old @cistern - result and (result > 0) == (old @cistern > 0)
   claim every i, level in old @levels { level <= @levels[i] <= level + 1 }
+  claim result <= bays
 
-  claim @drain == old @drain or @cistern == 0 or @levels.all(level => level == brim)
+  // Water is wasted only by a full crypt, or as dregs that can't cover the pool that's filling.
+  spec are_dregs = old @cistern < (old self).filling_pool().width(old @crypt)
+  claim @drain == old @drain or are_dregs or (old @levels).all(level => level == brim)
 
   // Two chambers rise together only if that leaves water over the wall between them.
   claim every i, wall in @crypt.walls {
@@ -140,6 +143,7 @@ pub fn Water.sink(edit self, chamber: Int) -> Int {
   require 0 <= chamber < @levels.size
   claim @crypt == old @crypt and @total == old @total
   claim @cistern == old @cistern and @drain == old @drain + result
+  claim 0 <= result <= bays and (result > 0) == ((old @levels)[chamber] > 0)
   claim @levels[chamber] == max((old @levels)[chamber] - 1, 0)
   claim every i, level in old @levels { level - 1 <= @levels[i] <= level }
 

@@ -57,6 +57,12 @@ test "dregs that can't make an inch run to the drain" {
   expect water.pour() == 0
 }
 
+test "the cistern's last buckets aren't wasted if they make exactly an inch" {
+  var water = three_chambers(10, 30, total: 12)
+  pour_until(edit water, 12)
+  expect water.levels == [3, 0, 0] and water.drain == 0
+}
+
 type Move = pour(inches: u8) | sink(chamber: u8, inches: u8)
 
 test "any moves keep the total, and leave no water heaped over a wall" (
