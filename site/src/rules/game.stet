@@ -71,6 +71,18 @@ pub fn Game.tick(edit self, is_sluice_open: Bool) {
     if is_sluice_open { @water.levels[i] >= level } else { @water.levels[i] <= level }
   }
 
+  // Water leaves only through a grate, and only over the walls that it tops.
+  claim every i, level in old @water.levels {
+    if @water.levels[i] < level { can_drain_to(@water.crypt, i, @water.levels[i]) }
+  }
+
+  // Water reaches a chamber only once it's at the top of every wall on the way from the sluice.
+  claim every i, level in old @water.levels {
+    if @water.levels[i] > level {
+      every wall in 0..i { @water.levels[wall] >= @water.crypt.walls[wall].top }
+    }
+  }
+
   // No barrel is lost, goes backward, jumps, or moves without clearance.
   claim @barrels.size == old @barrels.size
   claim every i, x in old @barrels {
@@ -92,6 +104,13 @@ pub fn Game.tick(edit self, is_sluice_open: Bool) {
   }
 
   barrels.drift(@water, edit @barrels)
+}
+
+// Whether this chamber has a grate, or a way to one with no wall that's higher than `level`.
+spec fn can_drain_to(crypt: Crypt, chamber: Int, level: Int) -> Bool {
+  any grate in crypt.grates {
+    every i, wall in crypt.walls { (chamber <= i) == (grate <= i) or wall.top <= level }
+  }
 }
 
 fn flood(edit water: Water, edit lead: Int) {

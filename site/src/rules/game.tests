@@ -64,3 +64,25 @@ test "a game that's won stays as it ended, whether the sluice is open or shut" {
   run(edit game, 60, each(true, false))
   expect game == ended
 }
+
+// The chambers are 4, 6 and 12 bays wide, and the arches are too low for the barrel to pass.
+fn three_chambers(take grates: List<Int>) -> Game {
+  walls: List<Wall> = [Wall { at: 4, top: 10, arch: 40 }, Wall { at: 10, top: 30, arch: 60 }]
+  crypt = Crypt { walls, grates }
+  Game(Level { name: "Test", hint: "", crypt, cistern: 6000, barrels: [100] })
+}
+
+fn left_after_draining(take grates: List<Int>) -> List<crypt.Height> {
+  var game = three_chambers(grates)
+  run(edit game, 110, true)
+  run(edit game, 2000, false)
+  game.water.levels
+}
+
+test "a chamber with no grate keeps what's below the walls between it and one" {
+  expect left_after_draining([]) == [40, 40, 40]
+  expect left_after_draining([0]) == [0, 10, 30]
+  expect left_after_draining([1]) == [10, 0, 30]
+  expect left_after_draining([2]) == [30, 30, 0]
+  expect left_after_draining([2, 0]) == [0, 10, 0]
+}
