@@ -1,7 +1,7 @@
 // A game in one crypt. It advances in fixed ticks, and its only input is whether the sluice is
 // open.
 import ./barrels { Motion, Place, are_in_line }
-import ./crypt { Crypt, door_x }
+import ./crypt { Crypt, bays, brim, door_x }
 import ./water { Buckets, Water }
 
 pub const ticks_per_second = 60
@@ -23,6 +23,10 @@ pub type Game {
   grate_leads: List<Int>,
 }
   claim are_in_line(@barrels)
+  // Nothing gets as much as an inch of the whole floor ahead, or falls behind while there's water.
+  claim @sluice_lead < bays and (@sluice_lead >= 0 or @water.cistern == 0)
+  claim @grate_leads.size == @water.crypt.grates.size
+  claim every lead in @grate_leads { 0 <= lead < bays }
 
 pub fn Game.new(level: Level) -> Game {
   claim result.water.total == level.cistern and result.water.cistern == level.cistern
@@ -71,6 +75,33 @@ pub fn Game.tick(edit self, is_sluice_open: Bool) {
     if is_sluice_open { @water.levels[i] >= level } else { @water.levels[i] <= level }
   }
 
+  // An open sluice lets in its rate, give or take its lead, and the grates wait.
+  claim if is_sluice_open and not old @is_over() {
+    old @water.cistern - @water.cistern == sluice_rate + @sluice_lead - old @sluice_lead
+      and @grate_leads == old @grate_leads
+  }
+
+  // What's let in stays in the crypt, unless that's full or it's the last of the cistern.
+  claim if is_sluice_open and @water.drain != old @water.drain {
+    @water.cistern == 0 or @water.levels.all(level => level == brim)
+  }
+
+  // With the sluice shut, the grates let out their rate in the same way, or less if one runs dry.
+  claim if not is_sluice_open and not old @is_over() {
+    drained = @water.drain - old @water.drain
+    due = @grate_leads.size * grate_rate + @grate_leads.sum() - (old @grate_leads).sum()
+    @sluice_lead == old @sluice_lead
+      and if are_grates_wet(@water) { drained == due } else { drained <= due }
+  }
+
+  // A grate waits only until its lead is used up, and then lowers its chamber unless that's dry.
+  claim if not is_sluice_open and not old @is_over() {
+    every grate, chamber in @water.crypt.grates {
+      @grate_leads[grate] == (old @grate_leads)[grate] - grate_rate
+        or @water.levels[chamber] < max((old @water.levels)[chamber], 1)
+    }
+  }
+
   // Water leaves only through a grate, and only over the walls that it tops.
   claim every i, level in old @water.levels {
     if @water.levels[i] < level { can_drain_to(@water.crypt, i, @water.levels[i]) }
@@ -104,6 +135,10 @@ pub fn Game.tick(edit self, is_sluice_open: Bool) {
   }
 
   barrels.drift(@water, edit @barrels)
+}
+
+spec fn are_grates_wet(water: Water) -> Bool {
+  every chamber in water.crypt.grates { water.levels[chamber] > 0 }
 }
 
 // Whether this chamber has a grate, or a way to one with no wall that's higher than `level`.

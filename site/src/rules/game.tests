@@ -86,3 +86,11 @@ test "a chamber with no grate keeps what's below the walls between it and one" {
   expect left_after_draining([2]) == [30, 30, 0]
   expect left_after_draining([2, 0]) == [0, 10, 0]
 }
+
+test "each grate adds 60 buckets a second" {
+  var game = three_chambers([0, 1, 2])
+  run(edit game, 330, true)
+  expect game.water.levels == [120, 120, 120]
+  run(edit game, 11 * 30, false)
+  expect game.water.levels == [75, 75, 75] and game.water.drain == 990
+}
