@@ -103,6 +103,8 @@ spec fn is_over(wall: Wall, x: Place) -> Bool {
 // How far a barrel's underside is from the floor. One that's caught partway over a wall rests on
 // the wall if the water falls, and is held under by the arch if it rises.
 pub fn keel_height(water: Water, x: Place) -> Int {
+  claim never panics
+
   // No barrel is ever inside the floor, a wall or an arch that it could fit under.
   claim result >= 0
   claim every wall in water.crypt.walls {

@@ -29,6 +29,7 @@ pub type Game {
   claim every lead in @grate_leads { 0 <= lead < bays }
 
 pub fn Game.new(level: Level) -> Game {
+  claim never panics
   claim result.water.total == level.cistern and result.water.cistern == level.cistern
   claim result.water.crypt == level.crypt and result.barrels == level.barrels
   claim result.water.levels.all(inches => inches == 0)
@@ -61,6 +62,8 @@ pub fn Game.motion(self, barrel: Int) -> Motion {
 }
 
 pub fn Game.tick(edit self, is_sluice_open: Bool) {
+  claim never panics
+  claim terminates
   claim @water.total == old @water.total and @water.crypt == old @water.crypt
 
   // Nothing more is delivered once the cistern is empty, and a win keeps the water that it had.

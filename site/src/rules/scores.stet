@@ -7,6 +7,7 @@ pub data Score { delivered: Size, barrels: Size, buckets_left: Int }
 Score is Json
 
 pub fn Score.new(game: Game) -> Score {
+  claim never panics
   claim result.delivered == game.barrels.count(x => x == door_x)
   claim result.barrels == game.barrels.size and result.buckets_left == game.water.cistern
 
@@ -18,6 +19,8 @@ pub fn Score.new(game: Game) -> Score {
 }
 
 pub fn Score.stars(self) -> Int {
+  claim never panics
+
   // A star is earned for each whole third of the barrels.
   claim 0 <= result <= 3
   claim every star in 1..=3 { (result >= star) == (@delivered * 3 >= @barrels * star) }

@@ -42,6 +42,7 @@ pub fn Water.new(crypt: Crypt, total: Buckets) -> Water {
 
 // This is measured from the levels, and not worked out from what's missing elsewhere.
 pub fn Water.in_crypt(self) -> Int {
+  claim never panics
   claim @cistern + result + @drain == @total
 
   var buckets = 0
