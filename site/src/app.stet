@@ -10,6 +10,9 @@ import ./stage { Stage }
 import ./tally { Buckets, Deliveries }
 import ./verdict { Verdict }
 
+// Nothing saves but the end of a game and the sound's switch, so nothing else can spoil a record.
+claim never uses Storage.set except [session.keep_score, sound.toggle]
+
 live caption: Text = match session.phase {
   :ready => session.level.hint
   :playing if session.is_watching => "The cellarer is playing. Hold to start a game of your own."

@@ -32,6 +32,15 @@ pub live is_watching = @demonstrator is not none
 live is_held = @demonstrator?.is_holding else (not @grips.is_empty())
 pub live is_flooding = @phase == :playing and @is_held
 
+// The game is always in the crypt that's drawn, and under whose name its score is kept.
+tested claim @game.water.crypt == @level.crypt and @game.water.total == @level.cistern
+
+// Every game that ends gets a verdict, and no other does.
+tested claim @game.is_over() == (@phase == :ending or @phase == :over)
+
+// No hand is left on the sluice of a game that's waiting, or of the cellarer's.
+tested claim if @phase == :ready or @phase == :paused or @is_watching { @grips.is_empty() }
+
 // Tonight's crypt follows the last of the abbey's, and nothing follows that.
 pub live next_level: Level? = {
   place = levels.all.find_where(it => it.name == @level.name)
