@@ -21,6 +21,17 @@ test "holding floods the crypt, and letting go drains it" {
   expect buckets(tab) == [5516, 363, 121, 6000]
 }
 
+test "each key holds the sluice until it's let go" {
+  tab = open_game()
+  tab.focus("Hold to flood")
+  for key in ["space", "up", "enter"] {
+    tab.key_down(key)
+    expect is_flooding(tab)
+    tab.key_up(key)
+    expect not is_flooding(tab)
+  }
+}
+
 test "a press that strays off the button still ends when it's let go" {
   tab = open_game()
   tab.hover("Hold to flood")

@@ -54,3 +54,25 @@ test "the sound stays off after a reload" {
   tab.press("m")
   expect tab.is_visible("Turn the sound off")
 }
+
+test "keys don't play the game behind the help" {
+  tab = open_game()
+  hold_for(tab, 1s)
+  tab.press("?")
+  tab.press("p")
+  hold_for(tab, 1s)
+  expect tab.count(role(:dialog)) == 1 and buckets(tab) == [5516, 484, 0, 6000]
+}
+
+test "the cellarer can be paused, and carries on with the same game" {
+  tab = open_game()
+  tab.press("w")
+  wait(1s)
+  tab.press("p")
+  wait(1s)
+  expect tab.is_visible("The cellarer is resting. Hold to start a game of your own.")
+  expect buckets(tab) == [5516, 484, 0, 6000] and not is_flooding(tab)
+  tab.press("p")
+  wait(1s)
+  expect buckets(tab) == [5032, 968, 0, 6000]
+}

@@ -1,4 +1,4 @@
-import test_tabs { css, role, wait }
+import test_tabs { becomes_true, css, role, wait }
 import ./helpers { buckets, clear_first_crypt, hold_for, is_flooding, open_game }
 
 with test_tabs
@@ -56,6 +56,66 @@ test "a better game is called a new best" {
   tab.press("escape")
   tab.click("Play again")
   expect tab.texts(css(".deliveries dd")) == ["0 of 3", "Best: 3 of 3, 3,118 buckets to spare"]
+}
+
+test "a first game, an equal one and a worse one aren't called a new best" {
+  set_time_limit(120s)
+  tab = open_game()
+  for seconds in [6s, 6s, 6.2s] {
+    hold_for(tab, seconds)
+    wait(11s)
+    expect tab.count(css("dialog .earned")) == 3 and not tab.is_visible("That's a new best.")
+    tab.click("Try again")
+    expect tab.is_visible("Best: 3 of 3, 3,118 buckets to spare")
+  }
+}
+
+test "holding again just after a win doesn't spend the water that's left" {
+  tab = open_game()
+  hold_for(tab, 6s)
+  expect becomes_true(11s, () => tab.is_visible("3 of 3"))
+  figures = buckets(tab)
+  tab.key_down("space")
+  expect not is_flooding(tab) and tab.count(role(:dialog)) == 0
+  wait(2s)
+  expect buckets(tab) == figures
+  expect tab.texts(css("dialog p")) == ["All 3 barrels are delivered, with 3,118 buckets to spare."]
+}
+
+test "one barrel of three earns one star, which is kept though the game was lost" {
+  tab = open_game()
+  hold_for(tab, 15s)
+  expect tab.texts(css("dialog h2")) == ["A cup for the abbot"]
+  expect tab.count(css("dialog .earned")) == 1
+  tab.reload()
+  expect tab.is_visible("The Undercroft, 1 star")
+  expect tab.texts(css("hgroup p")) == ["The Low Arch"]
+}
+
+test "Enter tries the same crypt again after a game with no stars" {
+  tab = open_game()
+  tab.click("The Low Arch, 0 stars")
+  hold_for(tab, 15s)
+  tab.press("enter")
+  expect tab.texts(css("hgroup p")) == ["The Low Arch"] and buckets(tab) == [6000, 0, 0, 6000]
+}
+
+test "games in two tabs at once keep both of their records" {
+  set_time_limit(120s)
+  (first, second) = (open_game(), open_game())
+  second.click("The Low Arch, 0 stars")
+  second.key_down("space")
+  clear_first_crypt(first)
+  first.reload()
+  expect first.is_visible("The Undercroft, 3 stars") and first.is_visible("Best: 0 of 4")
+}
+
+test "a game still gets its verdict when the record can't be saved" {
+  tab = open_game()
+  tab.set_storage_full(true)
+  clear_first_crypt(tab)
+  expect tab.count(css("dialog .earned")) == 3
+  expect tab.is_visible("Your changes couldn't be saved on this device.")
 }
 
 test "choosing another crypt just as a game ends leaves no verdict behind" {
