@@ -58,7 +58,6 @@ fn tide() -> Tide {
 }
 
 fn animate(canvas: HTMLCanvasElement) {
-  prefers_stillness = Window.matches_media("(prefers-reduced-motion: reduce)")
   var scene = Scene {}
   var last_frame = await Window.next_frame()
   loop {
@@ -68,7 +67,7 @@ fn animate(canvas: HTMLCanvasElement) {
     last_frame = now
 
     // Holding the scene's clock still stops the ripples and the spray, and not the game.
-    if prefers_stillness { scene.seconds = 0.0 }
+    if Window.matches_media("(prefers-reduced-motion: reduce)") { scene.seconds = 0.0 }
   }
 }
 

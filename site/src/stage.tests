@@ -83,3 +83,29 @@ test "choosing a crypt draws its own walls, each with a gap from its top to its 
     [422.0, 428.0, 507.0, 513.0].map(y => paint_at(tab, 750.0, y, canvas: "#backdrop").r > 200)
   expect is_pale == [true, false, false, true]
 }
+
+test "a grate is drawn in just the chambers that drain through one" {
+  tab = open_game()
+  tab.click("The Night Stair, 0 stars")
+  wait(1s)
+
+  // Each of these is where a bar would be, beside the middle of a chamber.
+  iron = TestColor { r: 154, g: 160, b: 171, a: 255 }
+  floors = [196.0, 503.0, 803.0, 1060.0].map(x => paint_at(tab, x, 543.0, canvas: "#backdrop"))
+  expect floors.map(color => color == iron) == [true, true, false, true]
+}
+
+fn along_the_surface(tab: BrowserTab) -> List<TestColor> {
+  [180.0, 200.0, 220.0, 240.0].map(x => paint_at(tab, x, 478.5))
+}
+
+test "reduced motion stills the ripples, and not the game" {
+  is_reduced = each(false, true)
+  tab = open_game()
+  tab.set_reduced_motion(is_reduced)
+  flood_and_freeze(tab, 2s)
+  expect buckets(tab) == [5032, 968, 0, 6000]
+  before = along_the_surface(tab)
+  wait(1s)
+  expect (along_the_surface(tab) == before) == is_reduced
+}
