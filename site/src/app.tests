@@ -82,6 +82,7 @@ test "a page that's left open gets the next night's crypt, and keeps the one tha
   wait(16h)
   tab.show()
   expect tab.texts(css("hgroup p")) == ["The crypt for 2027-03-01"]
+  expect buckets(tab) == [14_900, 0, 0, 14_900]
   tab.click("Tonight's crypt, 0 stars")
   expect tab.texts(css("hgroup p")) == ["The crypt for 2027-03-02"]
 }

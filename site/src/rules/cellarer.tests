@@ -1,4 +1,5 @@
 import ./crypt { Crypt, Wall }
+import ./levels
 
 // The first wall, at 250, is clear from 123 to 183. The second, at 500, is clear from 53 to 83.
 fn flooded_to(level: Int, take places: List<barrels.Place>) -> Game {
@@ -19,4 +20,22 @@ test "he stops a rising flood to let a barrel under a low arch" {
   game = flooded_to(60, [450, 100])
   expect chamber_to_tend(game) == 1 and not wants_water(game)
   expect wants_water(flooded_to(60, [100]))
+}
+
+test "he moves his hand at most five times a second, and a player who copies him wins" {
+  level = levels.all[each(0..levels.all.size)]
+  var his = Game(level), copied = Game(level), monk = Cellarer(), ticks_at_rest = 12
+  while not his.is_over() {
+    was_holding = monk.is_holding
+    monk.play_tick(edit his)
+    copied.tick(monk.is_holding)
+    if monk.is_holding != was_holding {
+      expect ticks_at_rest >= 12
+      ticks_at_rest = 0
+    }
+
+    ticks_at_rest += 1
+  }
+
+  expect copied == his and copied.is_won()
 }

@@ -28,3 +28,7 @@ test "no arch stays drowned after a flood to the brim" {
 
   for wall in 0..water.crypt.walls.size { expect barrels.passage(water, wall) == :too_shallow }
 }
+
+test "no two crypts share a name, since records are kept by it" {
+  expect Set.of(all.map(level => level.name)).size == 8 and all.size == 8
+}
