@@ -56,9 +56,14 @@ task follow_sluice {
 
   context = @audio else return
   volume = @rush else return
-  is_silent = @is_muted or session.phase != :playing
-  loudness = if is_silent { 0.0 } else if session.is_flooding { 0.22 } else { 0.025 }
-  volume.gain.set_target_at_time(loudness, context.current_time, 0.07)
+  volume.gain.set_target_at_time(rush_loudness(), context.current_time, 0.07)
+}
+
+fn rush_loudness() -> F64 {
+  claim if session.phase == :playing and not @is_muted { result > 0.0 } else { result == 0.0 }
+
+  if @is_muted or session.phase != :playing { return 0.0 }
+  if session.is_flooding { 0.22 } else { 0.025 }
 }
 
 task follow_barrels {
@@ -81,7 +86,12 @@ fn ring_bell(step: Int) {
 }
 
 fn play_tone(from_hertz: F64, to_hertz: F64, loudness: F64, seconds: F64) {
-  if @is_muted { return }
+  claim if old @is_muted { start_tone never called }
+
+  if not @is_muted { start_tone(from_hertz, to_hertz, loudness, seconds) }
+}
+
+fn start_tone(from_hertz: F64, to_hertz: F64, loudness: F64, seconds: F64) {
   context = @audio else return
   now = context.current_time
   tone = OscillatorNode(context)
