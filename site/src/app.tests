@@ -1,4 +1,4 @@
-import test_tabs { css, open_blank_tab, wait }
+import test_tabs { becomes_true, css, open_blank_tab, wait }
 import ./helpers { buckets, hold_for, is_flooding, open_game }
 
 with test_tabs
@@ -65,6 +65,17 @@ test "leaving the page shuts the sluice and pauses, and the next hold carries on
   tab.key_up("space")
   hold_for(tab, 1s)
   expect buckets(tab) == [5032, 968, 0, 6000]
+}
+
+test "losing the keyboard pauses too, though the page is still in sight" {
+  tab = open_game()
+  tab.focus("Hold to flood")
+  tab.key_down("space")
+  wait(1s)
+
+  // That button is the page's last, so this takes the focus out of the window.
+  tab.press("tab")
+  expect becomes_true(2s, () => tab.is_visible("Paused")) and not is_flooding(tab)
 }
 
 test "tonight's crypt goes by the player's own date" {

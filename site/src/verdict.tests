@@ -1,5 +1,7 @@
+import json
 import test_tabs { becomes_true, css, role, wait }
 import ./helpers { buckets, clear_first_crypt, hold_for, is_flooding, open_game }
+import ./rules/levels
 
 with test_tabs
 
@@ -87,6 +89,8 @@ test "one barrel of three earns one star, which is kept though the game was lost
   hold_for(tab, 15s)
   expect tab.texts(css("dialog h2")) == ["A cup for the abbot"]
   expect tab.count(css("dialog .earned")) == 1
+  tab.press("enter")
+  expect tab.texts(css("hgroup p")) == ["The Low Arch"]
   tab.reload()
   expect tab.is_visible("The Undercroft, 1 star")
   expect tab.texts(css("hgroup p")) == ["The Low Arch"]
@@ -98,6 +102,27 @@ test "Enter tries the same crypt again after a game with no stars" {
   hold_for(tab, 15s)
   tab.press("enter")
   expect tab.texts(css("hgroup p")) == ["The Low Arch"] and buckets(tab) == [6000, 0, 0, 6000]
+}
+
+test "a player who loses can have the cellarer show the same crypt" {
+  tab = open_game()
+  tab.click("The Low Arch, 0 stars")
+  hold_for(tab, 15s)
+  tab.click("Show me")
+  expect tab.texts(css("hgroup p")) == ["The Low Arch"]
+  expect tab.is_visible("The cellarer is playing. Hold to start a game of your own.")
+}
+
+test "a player with stars in every crypt starts in the first" {
+  var records = scores.Records {}
+  for level in levels.all {
+    records.add(level.name, Score { delivered: 3, barrels: 3, buckets_left: 0 })
+  }
+
+  tab = open_game()
+  tab.store(:local, "records", json.encode(records))
+  tab.reload()
+  expect tab.count(css("nav .earned")) == 24 and tab.texts(css("hgroup p")) == ["The Undercroft"]
 }
 
 test "games in two tabs at once keep both of their records" {

@@ -15,6 +15,18 @@ test "the advice follows the barrels over a high wall and under a low arch" {
 }
 
 test "a barrel that's aground in the last chamber needs water" {
-  stranded = Game(game.Level { ..levels.all[0], barrels: [800] })
-  expect advise(stranded) == "The barrels are aground short of the door. Hold to float them."
+  var stranded = Game(game.Level { ..levels.all[0], barrels: [800] })
+  while stranded.barrels == [800] {
+    expect advise(stranded) == "The barrels are aground short of the door. Hold to float them."
+    stranded.tick(true)
+  }
+
+  expect advise(stranded) == "Every wall is behind them. Let them drift to the door."
+}
+
+test "the advice names the wall that's ahead of the barrel" {
+  for (x, name) in [(550, "third"), (700, "fourth"), (900, "fifth")] {
+    waiting = Game(game.Level { ..levels.all[7], barrels: [x] })
+    expect advise(waiting) == "Too shallow for the {name} wall. Hold to raise the water."
+  }
 }
