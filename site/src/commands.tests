@@ -1,4 +1,4 @@
-import test_tabs { role, wait }
+import test_tabs { css, role, wait }
 import ./helpers { buckets, hold_for, is_flooding, open_game }
 
 with test_tabs
@@ -75,4 +75,16 @@ test "the cellarer can be paused, and carries on with the same game" {
   tab.press("p")
   wait(1s)
   expect buckets(tab) == [5032, 968, 0, 6000]
+}
+
+test "a verdict waits for the help that was opened just as the game ended" {
+  tab = open_game()
+  hold_for(tab, 13s)
+  tab.press("?")
+  wait(2s)
+  expect tab.texts(css("dialog h2")) == ["Float the cider to the door"]
+  tab.press_in("Back to the crypt", "enter")
+  expect tab.texts(css("dialog h2")) == ["A cup for the abbot"]
+  tab.press("enter")
+  expect tab.texts(css("hgroup p")) == ["The Low Arch"] and tab.is_focused("Hold to flood")
 }
