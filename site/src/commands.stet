@@ -18,6 +18,9 @@ const keys: List<shortcuts.Command<Command>> = [
 var listener = shortcuts.Listener()
 var shows_help = false
 
+// No game goes on behind the help.
+tested claim if @shows_help { session.phase != :playing }
+
 pub fn press_key(event: KeyEvent) {
   if not event.repeat and @listener.press(event, keys) is some(command) { run(command) }
 }

@@ -1,4 +1,4 @@
-import test_tabs { css, role, wait }
+import test_tabs { becomes_true, css, role, wait }
 import ./helpers { buckets, hold_for, is_flooding, open_game }
 
 with test_tabs
@@ -87,4 +87,31 @@ test "a verdict waits for the help that was opened just as the game ended" {
   expect tab.texts(css("dialog h2")) == ["A cup for the abbot"]
   tab.press("enter")
   expect tab.texts(css("hgroup p")) == ["The Low Arch"] and tab.is_focused("Hold to flood")
+}
+
+type Occasion = ready | playing | paused | watching | ending | cellarers_ending | verdict_closed
+
+test "whenever the help is opened it has the page to itself, and any verdict comes after it" {
+  set_time_limit(120s)
+  occasion = each(Occasion.all)
+  tab = open_game()
+  match occasion {
+    :ready => {}
+    :playing | :paused => hold_for(tab, 1s)
+    :watching | :cellarers_ending => tab.press("w")
+    :ending => hold_for(tab, 13s)
+    :verdict_closed => hold_for(tab, 15s)
+  }
+
+  if occasion == :paused { tab.press("p") }
+  if occasion == :verdict_closed { tab.press("escape") }
+  if occasion == :cellarers_ending { expect becomes_true(16s, () => tab.is_visible("3 of 3")) }
+
+  tab.press("?")
+  figures = buckets(tab)
+  wait(2s)
+  expect tab.texts(css("dialog h2")) == ["Float the cider to the door"] and buckets(tab) == figures
+  tab.press("escape")
+  verdicts = if occasion is :ending | :cellarers_ending { 1 } else { 0 }
+  expect tab.count(role(:dialog)) == verdicts and tab.count(css("dialog.verdict")) == verdicts
 }
