@@ -16,7 +16,7 @@ const keys: List<shortcuts.Command<Command>> = [
 ]
 
 var listener = shortcuts.Listener()
-var shows_help = false
+pub var shows_help = false
 
 // No game goes on behind the help.
 tested claim if @shows_help { session.phase != :playing }

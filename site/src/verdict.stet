@@ -1,5 +1,6 @@
 // What's said when a game ends.
 import widgets/dialog
+import ./commands
 import ./picker { Stars }
 import ./rules/scores { Score }
 import ./session
@@ -32,7 +33,8 @@ pub fn in_brief(score: Score) -> Text {
 pub view Verdict() {
   var is_open = true
 
-  if @is_open {
+  // It waits for the help, since its buttons would start a game behind that.
+  if @is_open and not commands.shows_help {
     <dialog.Dialog class="verdict" aria-labelledby="verdict" on.close={@is_open = false}>
       if session.is_watching {
         <CellarersGame score={Score(session.game)}/>
