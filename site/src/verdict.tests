@@ -72,6 +72,21 @@ test "a first game, an equal one and a worse one aren't called a new best" {
   }
 }
 
+fn undercroft_record(delivered: Size, buckets_left: Int) -> Text {
+  var records = scores.Records {}
+  records.add("The Undercroft", Score { delivered, barrels: 3, buckets_left })
+  json.encode(records)
+}
+
+test "a game isn't a new best if a better one was saved while this tab was asleep" {
+  tab = open_game()
+  tab.store(:local, "records", undercroft_record(2, 0))
+  tab.store(:local, "records", undercroft_record(3, 4000), is_heard: false)
+  clear_first_crypt(tab)
+  expect tab.is_visible("Best: 3 of 3, 4,000 buckets to spare")
+  expect not tab.is_visible("That's a new best.")
+}
+
 test "holding again just after a win doesn't spend the water that's left" {
   tab = open_game()
   hold_for(tab, 6s)
