@@ -87,6 +87,19 @@ test "a game isn't a new best if a better one was saved while this tab was aslee
   expect not tab.is_visible("That's a new best.")
 }
 
+// The game clears the crypt with 3,118 buckets to spare.
+test "a game is a new best just when it replaces a saved record, whatever this tab last saw" {
+  set_time_limit(120s)
+  spares: List<Int?> = [none, 3117, 3118, 3119]
+  (seen, saved) = (spares[each(0..2)], spares[each(0..4)])
+  tab = open_game()
+  tab.store(:local, "records", seen.map(left => undercroft_record(3, left)))
+  tab.store(:local, "records", saved.map(left => undercroft_record(3, left)), is_heard: false)
+  clear_first_crypt(tab)
+  expect tab.stored(:local, "records") == undercroft_record(3, max(saved else 0, 3118))
+  expect tab.is_visible("That's a new best.") == (saved == 3117)
+}
+
 test "holding again just after a win doesn't spend the water that's left" {
   tab = open_game()
   hold_for(tab, 6s)
