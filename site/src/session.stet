@@ -109,8 +109,9 @@ fn tick() {
 
 fn keep_score() {
   (name, score) = (@level.name, Score(@game))
-  @has_beaten_record = @records.best.get(name) is some(best) and score.beats(best)
-  @saved.change(it => it.add(name, score))
+
+  // Only `change` sees the newest records, since a tab that's asleep misses what others save.
+  @has_beaten_record = @saved.change(it => it.add(name, score))
 }
 
 // This lets the last barrel land on the cart, and a tapping hand come to rest.

@@ -74,7 +74,7 @@ test "a first game, an equal one and a worse one aren't called a new best" {
 
 fn undercroft_record(delivered: Size, buckets_left: Int) -> Text {
   var records = scores.Records {}
-  records.add("The Undercroft", Score { delivered, barrels: 3, buckets_left })
+  _ = records.add("The Undercroft", Score { delivered, barrels: 3, buckets_left })
   json.encode(records)
 }
 
@@ -144,7 +144,7 @@ test "a player who loses can have the cellarer show the same crypt" {
 test "a player with stars in every crypt starts in the first" {
   var records = scores.Records {}
   for level in levels.all {
-    records.add(level.name, Score { delivered: 3, barrels: 3, buckets_left: 0 })
+    _ = records.add(level.name, Score { delivered: 3, barrels: 3, buckets_left: 0 })
   }
 
   tab = open_game()

@@ -48,8 +48,10 @@ Records is Json
 
 pub fn Records.stars(self, name: Str) -> Int { @best.get(name)?.stars() else 0 }
 
-pub fn Records.add(edit self, name: Str, score: Score) {
+// Returns whether the score beat an earlier record.
+pub fn Records.add(edit self, name: Str, score: Score) -> Bool {
   claim @best.get(name) is some(kept) and not score.beats(kept)
+  claim result == ((old @best).has(name) and @best.get(name) != (old @best).get(name))
 
   // No record is made up: each is the one from before, or else this score in this crypt.
   claim every crypt, after in @best {
@@ -63,6 +65,8 @@ pub fn Records.add(edit self, name: Str, score: Score) {
       and (after.delivered > before.delivered or after.buckets_left >= before.buckets_left)
   }
 
-  if @best.get(name) is some(best) and not score.beats(best) { return }
+  if @best.get(name) is some(best) and not score.beats(best) { return false }
+  had_record = @best.has(name)
   @best[name] = score
+  had_record
 }

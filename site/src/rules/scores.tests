@@ -19,7 +19,7 @@ expect not of_six(6, 100).beats(of_six(6, 100))
 test "the record is the most barrels, and then the most water" {
   var records = Records {}
   for score in [of_six(4), of_six(6, 100), of_six(6, 300), of_six(6, 200), of_six(5)] {
-    records.add("The Ossuary", score)
+    _ = records.add("The Ossuary", score)
   }
 
   expect records.best.get("The Ossuary") == of_six(6, 300)
