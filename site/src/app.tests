@@ -78,6 +78,26 @@ test "losing the keyboard pauses too, though the page is still in sight" {
   expect becomes_true(2s, () => tab.is_visible("Paused")) and not is_flooding(tab)
 }
 
+// These two never send the key's release, as the browser wouldn't.
+test "a key that's let go under a Mac's Command key doesn't leave the sluice open" {
+  tab = open_game()
+  hold_for(tab, 1s)
+  tab.key_down("meta")
+  tab.key_down("up")
+  tab.key_up("meta")
+  wait(2s)
+  expect buckets(tab) == [5516, 363, 121, 6000]
+}
+
+test "a key that's let go in the browser's menu doesn't leave the sluice open" {
+  tab = open_game()
+  tab.key_down("space")
+  wait(1s)
+  tab.right_click(css("h1"))
+  wait(2s)
+  expect tab.is_visible("Paused") and buckets(tab) == [5516, 484, 0, 6000]
+}
+
 test "tonight's crypt goes by the player's own date" {
   tab = open_blank_tab()
   tab.set_time_zone("Pacific/Honolulu")
