@@ -98,6 +98,52 @@ test "a key that's let go in the browser's menu doesn't leave the sluice open" {
   expect tab.is_visible("Paused") and buckets(tab) == [5516, 484, 0, 6000]
 }
 
+type Deafness = command_first | command_later | browser_menu | hidden_page
+
+test "no key spends water once its release could go unheard, and each works again afterward" {
+  set_time_limit(120s)
+  deafness = each(Deafness.all)
+  tab = open_game()
+  for key in ["space", "up", "enter"] {
+    tab.press("r")
+    if deafness == :command_first { tab.key_down("meta") }
+    tab.key_down(key)
+    match deafness {
+      :command_first => {}
+      :command_later => tab.key_down("meta")
+      :browser_menu => tab.right_click(css("h1"))
+      :hidden_page => {
+        tab.hide()
+        tab.show()
+      }
+    }
+
+    wait(1s)
+    if deafness is :command_first | :command_later { tab.key_up("meta") }
+    wait(1s)
+    expect buckets(tab) == [6000, 0, 0, 6000]
+
+    tab.key_up(key)
+    tab.focus("Hold to flood")
+    tab.key_down(key)
+    expect is_flooding(tab)
+    tab.key_up(key)
+  }
+}
+
+test "a finger keeps its hold through a long press's menu, and through Command" {
+  tab = open_game()
+  tab.press("r")
+  for target in [css("#crypt"), css("#sluice")] {
+    tab.finger_down(target, 20.0, 20.0)
+    tab.right_click(target)
+    tab.key_down("meta")
+    tab.key_up("meta")
+    expect is_flooding(tab)
+    tab.finger_up()
+  }
+}
+
 test "tonight's crypt goes by the player's own date" {
   tab = open_blank_tab()
   tab.set_time_zone("Pacific/Honolulu")
