@@ -2,11 +2,16 @@
 import ./session
 
 pub fn press_key(event: KeyEvent) {
+  // A Mac doesn't report a key that's let go while Command is down, so none holds through that.
+  if event.meta { session.release_keys() }
   if event.key != " " and event.key != "ArrowUp" { return }
   event.prevent_default()
+  hold_key(event)
+}
 
+fn hold_key(event: KeyEvent) {
   // A key that's still down from before doesn't start a game, or end a pause.
-  if not event.repeat { session.hold(:key(event.key)) }
+  if not event.repeat and not event.meta { session.hold(:key(event.key)) }
 }
 
 pub fn release_key(event: KeyEvent) { session.release(:key(event.key)) }
@@ -32,7 +37,7 @@ pub view SluiceButton() {
       id="sluice"
       class="big"
       aria-pressed={session.is_flooding}
-      on.keydown.enter={if not event.repeat { session.hold(:key(event.key)) }}
+      on.keydown.enter={hold_key(event)}
     >
       "Hold to flood"
     </button>

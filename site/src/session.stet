@@ -1,4 +1,5 @@
 // The game that's being played, and the hands that are on its sluice.
+import browser
 import storage
 import ./rules/cellarer { Cellarer }
 import ./rules/game { Game, Level, ticks_per_second }
@@ -74,6 +75,8 @@ pub fn hold(grip: Grip) {
 
 pub fn release(grip: Grip) { @grips.retain(other => other != grip) }
 
+pub fn release_keys() { @grips.retain(grip => grip is :pointer(_)) }
+
 pub fn pause() {
   @grips = []
   if @phase == :playing { @phase = :paused }
@@ -122,8 +125,11 @@ task end_shortly {
   @phase = :over
 }
 
-// A key that's let go in another window is never reported, and would empty the cistern.
+// A key that's let go in another window, or in the browser's menu, is never reported, and would
+// empty the cistern.
 task pause_when_away {
+  // A long press on the picture asks for a menu too, but none opens.
+  window.on_contextmenu(event => if not event.default_prevented { pause() })
   loop {
     await Window.wait_for(["blur", "visibilitychange"])
     pause()
