@@ -175,6 +175,13 @@ test "the picture and the button both fit on a phone, a tablet and a laptop" {
   }
 }
 
+test "the button fits on a small phone whose browser's bars are showing" {
+  tab = open_game()
+  tab.resize(375, 550)
+  button = tab.bounding_box(css("#sluice"))
+  expect button.y + button.height <= 550.0
+}
+
 test "random clicks, keys and reloads leave the buckets adding up" {
   set_time_limit(120s)
   tab = open_game()
