@@ -182,6 +182,31 @@ test "the button fits on a small phone whose browser's bars are showing" {
   expect button.y + button.height <= 550.0
 }
 
+test "the picture, the figures and the button fit in windows of every shape" {
+  set_time_limit(240s)
+  tab = open_game()
+  tab.store(
+    :local,
+    "records",
+    `{"best":{"The Dry Well":{"delivered":6,"barrels":6,"buckets_left":2000}}}`,
+  )
+
+  // This crypt has the longest hint, and figures of five digits.
+  tab.click("The Dry Well, 3 stars")
+  var misfits = List<(Int, Int)>()
+  for width in [320, 375, 430, 568, 700, 860, 1024, 1366] {
+    for height in [480, 550, 640, 660, 740, 780, 870] {
+      tab.resize(width, height)
+      top = tab.bounding_box(css("main")).y
+      parts = tab.bounding_boxes(css("#crypt, .buckets, .deliveries, #sluice"))
+      is_too_tall = parts.any(part => part.y + part.height - top > F64(height))
+      if is_too_tall or tab.overflows_horizontally(css("html")) { misfits.push((width, height)) }
+    }
+  }
+
+  expect misfits.is_empty()
+}
+
 test "random clicks, keys and reloads leave the buckets adding up" {
   set_time_limit(120s)
   tab = open_game()
