@@ -195,7 +195,12 @@ dialog.help { width: 34rem; }
 
 /* On a phone that's upright, the button goes at the bottom, under the thumb. */
 @media (max-width: 860px) and (orientation: portrait) {
-  main { gap: 16px; }
+  main { gap: 16px; --upright-surround: 490px; }
+  main > .handle {
+    width: clamp(240px, (100dvh - var(--upright-surround)) * 1200 / 620, 100%);
+    margin-inline: auto;
+  }
+
   h1 { font-size: 1.2rem; }
   main > header { column-gap: 0; }
   main > header nav { order: 1; width: 100%; }
@@ -207,6 +212,17 @@ dialog.help { width: 34rem; }
   .banner { top: 3%; }
   .caption { min-height: 2lh; font-size: 0.95rem; }
   .turn-hint { display: block; margin: 0; font-size: 0.8rem; text-align: center; }
+}
+
+/* If it's short too, everything closes up to leave room for the picture. */
+@media (max-height: 660px) and (orientation: portrait) {
+  main { gap: 6px; --upright-surround: 340px; }
+  h1 { font-size: 0.95rem; }
+  hgroup p, .caption { font-size: 0.85rem; }
+  main > footer { grid-template-columns: 3fr 2fr; gap: 6px; --figure-size: 0.8rem; }
+  main > footer > :is(.handle, .big) { grid-column: 1 / -1; }
+  button.big { height: 64px; }
+  .turn-hint { display: none; }
 }
 
 /* In a low window, such as a phone on its side, the controls go beside the picture. */

@@ -195,7 +195,7 @@ test "the picture, the figures and the button fit in windows of every shape" {
   tab.click("The Dry Well, 3 stars")
   var misfits = List<(Int, Int)>()
   for width in [320, 375, 430, 568, 700, 860, 1024, 1366] {
-    for height in [480, 550, 640, 660, 740, 780, 870] {
+    for height in [480, 550, 640, 660, 665, 740, 780, 870] {
       tab.resize(width, height)
       top = tab.bounding_box(css("main")).y
       parts = tab.bounding_boxes(css("#crypt, .buckets, .deliveries, #sluice"))
