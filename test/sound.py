@@ -27,16 +27,42 @@ def switch_sound(page, state):
     page.run(f"""document.querySelector('[aria-label="Turn the sound {state}"]').click()""")
 
 
-def expect_silence(page, when, after_seconds=0.3):
+def listen_for(page, seconds):
     # This goes by the sound's own clock, which falls behind on a busy machine.
     start = page.run("microphone.context.currentTime")
-    page.wait_until(f"microphone.context.currentTime > {start + after_seconds}")
+    page.wait_until(f"microphone.context.currentTime > {start + seconds}")
+
+
+def expect_silence(page, when, after_seconds=0.3):
+    listen_for(page, after_seconds)
     loudness = page.run("loudness()")
     assert loudness < SILENCE, f"there's sound {when}, at {loudness:.3f} of full volume"
 
 
+def expect_sound_until_muted(page, name, at_least):
+    page.wait_until(f"loudness() > {at_least}")
+    switch_sound(page, "off")
+    expect_silence(page, f"after muting {name}")
+    switch_sound(page, "on")
+
+
 with open_game(MICROPHONE) as page:
+    page.press(" ")
+    expect_sound_until_muted(page, "the grates", at_least=0.005)
+    page.key_down(" ")
+    expect_sound_until_muted(page, "the sluice", at_least=0.05)
+    page.key_up(" ")
+    page.press("p")
+    expect_silence(page, "in a pause", after_seconds=1)
+
+    # The water stops with the game, which leaves only the last bell to hear.
     page.press("w")
     page.wait_for_text("3 of 3")
-    switch_sound(page, "off")
-    expect_silence(page, "after muting a bell")
+    listen_for(page, 0.3)
+    expect_sound_until_muted(page, "a bell", at_least=0.005)
+
+with open_game(MICROPHONE + 'localStorage.muted = "true"') as page:
+    page.press("w")
+    page.run("var loudest = 0; setInterval(() => loudest = Math.max(loudest, loudness()), 10)")
+    page.wait_for_text("Your turn")
+    assert page.run("loudest") < SILENCE, "there's sound in a game that was muted from the start"
