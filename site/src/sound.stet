@@ -15,6 +15,9 @@ pub live is_muted = @muted.value
 var audio: AudioContext? = none
 var rush: GainNode? = none
 
+// Every sound goes through this, so that muting also cuts off those that have begun.
+var speaker: GainNode? = none
+
 live delivered = session.game.delivered()
 live crossings = session.game.barrels.sum(x => session.level.crypt.chamber_at(x))
 
@@ -26,7 +29,10 @@ pub action wake() {
 
   if @audio is none and window.supports("AudioContext") {
     context = AudioContext()
-    @rush = start_rush(context)
+    output = GainNode(context, gain: speaker_loudness())
+    output.connect(context.destination)
+    @rush = start_rush(context, output)
+    @speaker = output
     @audio = context
   }
 
@@ -36,7 +42,7 @@ pub action wake() {
   }
 }
 
-fn start_rush(context: AudioContext) -> GainNode {
+fn start_rush(context: AudioContext, output: GainNode) -> GainNode {
   var rng = random.new(1)
   samples = List.filled_by(noise_rate * 2, _ => F32(rng.float() * 2.0 - 1.0))
   buffer = AudioBuffer(length: samples.size, sample_rate: noise_rate)
@@ -46,9 +52,20 @@ fn start_rush(context: AudioContext) -> GainNode {
   volume = GainNode(context, gain: 0)
   noise.connect(muffle)
   muffle.connect(volume)
-  volume.connect(context.destination)
+  volume.connect(output)
   noise.start()
   volume
+}
+
+task follow_switch {
+  restart on @is_muted
+
+  output = @speaker else return
+  output.gain.set_target_at_time(speaker_loudness(), output.context.current_time, 0.01)
+}
+
+fn speaker_loudness() -> F64 {
+  if @is_muted { 0.0 } else { 1.0 }
 }
 
 task follow_sluice {
@@ -93,6 +110,7 @@ fn play_tone(from_hertz: F64, to_hertz: F64, loudness: F64, seconds: F64) {
 
 fn start_tone(from_hertz: F64, to_hertz: F64, loudness: F64, seconds: F64) {
   context = @audio else return
+  output = @speaker else return
   now = context.current_time
   tone = OscillatorNode(context)
   tone.frequency.set_value_at_time(from_hertz, now)
@@ -101,7 +119,7 @@ fn start_tone(from_hertz: F64, to_hertz: F64, loudness: F64, seconds: F64) {
   volume.gain.set_value_at_time(loudness, now)
   volume.gain.exponential_ramp_to_value_at_time(0.001, now + seconds)
   tone.connect(volume)
-  volume.connect(context.destination)
+  volume.connect(output)
   tone.start(now)
   tone.stop(now + seconds)
 }
