@@ -4,16 +4,39 @@ from support.chromium import open_game
 
 
 def lose(page, canvas):
-    """Does what a browser does to a canvas when its graphics are reset."""
-    page.run(f"""
+    """Does what a browser does to a canvas when its graphics are reset, and gives the blank."""
+    return page.run(f"""
       {canvas}.dispatchEvent(new Event("contextlost", {{ cancelable: true }}))
       {canvas}.getContext("2d").reset()
+      var blank = {canvas}.toDataURL()
       {canvas}.dispatchEvent(new Event("contextrestored"))
+      blank
     """)
 
 
+def expect_each_canvas_back(page):
+    count = page.run("document.querySelectorAll('canvas').length")
+    assert count > 0
+    for index in range(count):
+        canvas = f"document.querySelectorAll('canvas')[{index}]"
+
+        # The streams take a moment to stop.
+        page.wait_until(f"""(async () => {{
+          window.before = {canvas}.toDataURL()
+          for (let frame = 0; frame < 5; frame++) await new Promise(requestAnimationFrame)
+          return {canvas}.toDataURL() == before
+        }})()""")
+        assert lose(page, canvas) != page.run("before"), "there was nothing to lose"
+        page.wait_until(f"{canvas}.toDataURL() == before")
+
+
 with open_game() as page:
-    has_wall = "backdrop.getContext('2d').getImageData(600, 510, 1, 1).data[3] == 255"
-    page.wait_until(has_wall)
-    lose(page, "backdrop")
-    page.wait_until(has_wall)
+    no_ripples = {"name": "prefers-reduced-motion", "value": "reduce"}
+    page.call("Emulation.setEmulatedMedia", features=[no_ripples])
+    expect_each_canvas_back(page)
+
+    page.run("document.querySelectorAll('nav button')[1].click()")
+    page.key_down(" ")
+    page.wait_until("document.querySelector('.in-crypt dd').textContent.length > 2")
+    page.press("p")
+    expect_each_canvas_back(page)

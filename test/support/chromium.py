@@ -74,7 +74,7 @@ class QuietHandler(http.server.SimpleHTTPRequestHandler):
 def start_chromium(profile, connection):
     program = os.environ.get("CHROME_PATH") or "chromium"
     flags = ["--headless", "--remote-debugging-pipe", "--disable-background-networking"]
-    flags += ["--mute-audio", f"--user-data-dir={profile}"]
+    flags += ["--disable-gpu", "--mute-audio", f"--user-data-dir={profile}"]
     if os.getuid() == 0:
         flags.append("--no-sandbox")  # Chromium has no sandbox for root.
 
