@@ -42,11 +42,18 @@ fn blank(canvas: HTMLCanvasElement) -> Pen? {
 }
 
 // The masonry has a canvas of its own, so that it needn't be laid again for every frame.
-task paint_backdrop {
+task follow_crypt {
   restart on session.level, @sharpness
 
   await next_draw()
   canvas = document.element("canvas#backdrop")
+  paint_backdrop(canvas)
+
+  // A browser wipes its canvases when its graphics are reset.
+  canvas.on_contextrestored(_ => paint_backdrop(canvas))
+}
+
+fn paint_backdrop(canvas: HTMLCanvasElement) {
   pen = blank(canvas) else return
   stonework.draw(pen, session.level.crypt)
   yard.draw(pen)
