@@ -55,6 +55,15 @@ test "the game is won when the last barrel reaches the door" {
   expect game.is_won() and game.is_over()
 }
 
+test "a queue of any length is carried over a wall to the door" {
+  places: List<Place> = List.filled_by(each(1..=12), i => 560 - i * barrels.length)
+  crypt = Crypt { walls: [Wall { at: 12, top: 30, arch: 240 }], grates: [] }
+  var game = Game(Level { name: "Test", hint: "", crypt, cistern: 6000, barrels: places })
+  run(edit game, 200, true)
+  run(edit game, door_x, false)
+  expect game.delivered() == places.size
+}
+
 test "a game that's won stays as it ended, whether the sluice is open or shut" {
   var game = one_wall(240)
   run(edit game, 400, true)
