@@ -61,6 +61,15 @@ with open_game(MICROPHONE) as page:
     listen_for(page, 0.3)
     expect_sound_until_muted(page, "a bell", at_least=0.005)
 
+# Sound can't start until a finger is lifted, by when its tap has already opened the sluice. With no
+# frames, the six ticks last for as long as it takes to listen.
+with open_game(MICROPHONE) as page:
+    page.run("requestAnimationFrame = () => 0")
+    page.tap("#crypt")
+    page.wait_until("window.microphone != null")
+    listen_for(page, 0.3)
+    assert page.run("loudness()") > 0.05, "the sluice isn't heard for a finger's first tap"
+
 with open_game(MICROPHONE + 'localStorage.muted = "true"') as page:
     page.press("w")
     page.run("var loudest = 0; setInterval(() => loudest = Math.max(loudest, loudness()), 10)")

@@ -5,6 +5,7 @@ import ./rules/cellarer { Cellarer }
 import ./rules/game { Game, Level, ticks_per_second }
 import ./rules/levels
 import ./rules/scores { Records, Score }
+import ./rules/sluice { Grip, Sluice }
 import ./tonight
 
 const tick_ms = 1000.0 / F64(ticks_per_second)
@@ -14,9 +15,6 @@ const longest_frame_ms = 250.0
 
 pub type Phase = ready | playing | paused | ending | over
 
-// The sluice stays open until the last key or finger has let go of it.
-pub type Grip = key(Text) | pointer(Int)
-
 live saved = storage.slot("records", Records {})
 pub live records: Records = @saved.value
 
@@ -24,14 +22,14 @@ pub var level: Level = levels.all.first_where(it => @records.stars(it.name) == 0
 pub var game = Game(@level)
 pub var has_beaten_record = false
 pub var phase = Phase.ready
-var grips: List<Grip> = []
+var sluice = Sluice()
 
 // He's here only while the player is watching him.
 var demonstrator: Cellarer? = none
 
 pub live is_watching = @demonstrator is not none
-live is_held = @demonstrator?.is_holding else (not @grips.is_empty())
-pub live is_flooding = @phase == :playing and @is_held
+live is_open = @demonstrator?.is_holding else @sluice.is_open()
+pub live is_flooding = @phase == :playing and @is_open
 
 // The game is always in the crypt that's drawn, and under whose name its score is kept.
 tested claim @game.water.crypt == @level.crypt and @game.water.total == @level.cistern
@@ -40,7 +38,7 @@ tested claim @game.water.crypt == @level.crypt and @game.water.total == @level.c
 tested claim @game.is_over() == (@phase == :ending or @phase == :over)
 
 // No hand is left on the sluice of a game that's waiting, or of the cellarer's.
-tested claim if @phase == :ready or @phase == :paused or @is_watching { @grips.is_empty() }
+tested claim if @phase == :ready or @phase == :paused or @is_watching { not @sluice.is_open() }
 
 // Tonight's crypt follows the last of the abbey's, and nothing follows that.
 pub live next_level: Level? = {
@@ -52,7 +50,7 @@ pub fn start(take chosen: Level) {
   @game = Game(chosen)
   @level = chosen
   @phase = :ready
-  @grips = []
+  @sluice = Sluice()
   @demonstrator = none
   Window.focus("sluice")
 }
@@ -69,16 +67,16 @@ pub fn watch_cellarer() {
 pub fn hold(grip: Grip) {
   if @game.is_over() { return }
   if @is_watching { restart() }
-  if not @grips.has(grip) { @grips.push(grip) }
+  @sluice.hold(grip)
   @phase = :playing
 }
 
-pub fn release(grip: Grip) { @grips.retain(other => other != grip) }
+pub fn release(grip: Grip) { @sluice.release(grip) }
 
-pub fn release_keys() { @grips.retain(grip => grip is :pointer(_)) }
+pub fn release_keys() { @sluice.release_keys() }
 
 pub fn pause() {
-  @grips = []
+  @sluice = Sluice()
   if @phase == :playing { @phase = :paused }
 }
 
@@ -107,7 +105,12 @@ task play {
 }
 
 fn tick() {
-  if edit @demonstrator is some(monk) { monk.play_tick(edit @game) } else { @game.tick(@is_held) }
+  if edit @demonstrator is some(monk) {
+    monk.play_tick(edit @game)
+  } else {
+    @game.tick(@sluice.is_open())
+    @sluice.tick()
+  }
 }
 
 fn keep_score() {

@@ -65,6 +65,13 @@ class Page:
         self.key_down(key)
         self.key_up(key)
 
+    def tap(self, selector):
+        element = f"document.querySelector({json.dumps(selector)})"
+        box = self.run(f"{element}.getBoundingClientRect().toJSON()")
+        middle = {"x": box["x"] + box["width"] / 2, "y": box["y"] + box["height"] / 2}
+        self.call("Input.dispatchTouchEvent", type="touchStart", touchPoints=[middle])
+        self.call("Input.dispatchTouchEvent", type="touchEnd", touchPoints=[])
+
 
 class QuietHandler(http.server.SimpleHTTPRequestHandler):
     def log_message(self, *_):
