@@ -48,6 +48,8 @@ def expect_sound_until_muted(page, name, at_least):
 
 with open_game(MICROPHONE) as page:
     page.press(" ")
+    page.wait_until("sluice.ariaPressed == 'false'")
+    listen_for(page, 0.7)
     expect_sound_until_muted(page, "the grates", at_least=0.005)
     page.key_down(" ")
     expect_sound_until_muted(page, "the sluice", at_least=0.05)

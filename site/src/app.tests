@@ -26,6 +26,7 @@ test "each key holds the sluice until it's let go" {
   tab.focus("Hold to flood")
   for key in ["space", "up", "enter"] {
     tab.key_down(key)
+    wait(1s)
     expect is_flooding(tab)
     tab.key_up(key)
     expect not is_flooding(tab)
@@ -37,6 +38,7 @@ test "a press that strays off the button still ends when it's let go" {
   tab.hover("Hold to flood")
   tab.pointer_down()
   tab.point_at(css("h1"), 5.0, 5.0)
+  wait(1s)
   expect is_flooding(tab)
   tab.pointer_up()
   expect not is_flooding(tab)
@@ -48,6 +50,7 @@ test "the sluice stays open until the last key or finger lets go" {
   tab.finger_down(css("#crypt"), 500.0, 300.0, finger: 2)
   tab.press("space")
   tab.finger_up()
+  wait(1s)
   expect is_flooding(tab)
   tab.cancel_touch()
   expect not is_flooding(tab)
@@ -126,6 +129,7 @@ test "no key spends water once its release could go unheard, and each works agai
     tab.key_up(key)
     tab.focus("Hold to flood")
     tab.key_down(key)
+    wait(200ms)
     expect is_flooding(tab)
     tab.key_up(key)
   }
@@ -139,6 +143,7 @@ test "a finger keeps its hold through a long press's menu, and through Command" 
     tab.right_click(target)
     tab.key_down("meta")
     tab.key_up("meta")
+    wait(1s)
     expect is_flooding(tab)
     tab.finger_up()
   }

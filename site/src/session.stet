@@ -37,7 +37,7 @@ tested claim @game.water.crypt == @level.crypt and @game.water.total == @level.c
 // Every game that ends gets a verdict, and no other does.
 tested claim @game.is_over() == (@phase == :ending or @phase == :over)
 
-// No hand is left on the sluice of a game that's waiting, or of the cellarer's.
+// No press is left on the sluice of a game that's waiting, or of the cellarer's.
 tested claim if @phase == :ready or @phase == :paused or @is_watching { not @sluice.is_open() }
 
 // Tonight's crypt follows the last of the abbey's, and nothing follows that.

@@ -69,7 +69,8 @@ fn speaker_loudness() -> F64 {
 }
 
 task follow_sluice {
-  restart on session.is_flooding, session.phase, @is_muted
+  // A finger's first tap opens the sluice before there's any sound to turn up.
+  restart on session.is_flooding, session.phase, @is_muted, @rush is none
 
   context = @audio else return
   volume = @rush else return

@@ -42,6 +42,7 @@ test "holding to the end empties the cistern, and the held key doesn't dismiss t
   tab.click("Try again")
   expect buckets(tab) == [6000, 0, 0, 6000]
   tab.press("up")
+  wait(200ms)
   expect not is_flooding(tab)
 }
 
