@@ -226,3 +226,26 @@ test "the last of the abbey's crypts leads to tonight's" {
   tab.click("Next crypt")
   expect tab.texts(css("hgroup p")) == ["The crypt for 2027-03-01"]
 }
+
+test "at the verdict, M turns the sound off and R starts over" {
+  tab = open_game()
+  hold_for(tab, 15s)
+  tab.press("m")
+  expect tab.stored(:local, "muted") == "true"
+  expect tab.texts(css("dialog p")) == ["The cistern ran dry with 1 of 3 barrels delivered."]
+  tab.press("r")
+  expect tab.count(role(:dialog)) == 0 and tab.is_visible("Float the cider to the door")
+  expect buckets(tab) == [6000, 0, 0, 6000] and tab.is_visible("Best: 1 of 3")
+}
+
+test "at the verdict, W has the cellarer play, and R at his verdict starts over" {
+  set_time_limit(120s)
+  tab = open_game()
+  hold_for(tab, 15s)
+  tab.press("w")
+  wait(16s)
+  expect tab.texts(css("dialog h2")) == ["That's how the cellarer does it"]
+  tab.press("r")
+  expect tab.count(role(:dialog)) == 0 and tab.is_visible("Float the cider to the door")
+  expect buckets(tab) == [6000, 0, 0, 6000] and tab.is_visible("Best: 1 of 3")
+}
