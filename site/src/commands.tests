@@ -1,4 +1,4 @@
-import test_tabs { becomes_true, css, role, wait }
+import test_tabs { BrowserTab, becomes_true, css, role, wait }
 import ./helpers { buckets, hold_for, is_flooding, open_game }
 
 with test_tabs
@@ -114,4 +114,46 @@ test "whenever the help is opened it has the page to itself, and any verdict com
   tab.press("escape")
   verdicts = if occasion is :ending | :cellarers_ending { 1 } else { 0 }
   expect tab.count(role(:dialog)) == verdicts and tab.count(css("dialog.verdict")) == verdicts
+}
+
+fn reach_verdict(is_cellarers: Bool) -> BrowserTab {
+  tab = open_game()
+  if is_cellarers { tab.press("w") } else { hold_for(tab, 13s) }
+  expect becomes_true(16s, () => tab.count(css("dialog.verdict")) == 1)
+  tab
+}
+
+// A command that's added later has to say here what it does at a verdict.
+test "each shortcut does its job at either verdict, apart from the pause and the help" {
+  set_time_limit(120s)
+  tab = reach_verdict(each(false, true))
+  shortcut = keys[each(0..keys.size)]
+  before = tab.screen()
+  tab.press("ctrl+{shortcut.keys}")
+  expect tab.screen() == before
+
+  tab.focus(css("dialog .primary"))
+  tab.press(shortcut.keys)
+  expect tab.texts(css("hgroup p")) == ["The Undercroft"]
+  match shortcut.id {
+    :pause | :help => expect tab.screen() == before
+    :restart => {
+      expect tab.count(role(:dialog)) == 0 and tab.is_focused("Hold to flood")
+      wait(1s)
+      expect buckets(tab) == [6000, 0, 0, 6000]
+    }
+    :watch => {
+      wait(1s)
+      expect tab.count(role(:dialog)) == 0 and buckets(tab) == [5516, 484, 0, 6000]
+    }
+    :mute => {
+      expect tab.stored(:local, "muted") == "true"
+
+      // This takes the focus off the buttons.
+      tab.click(css("dialog p"))
+      tab.key_down("m")
+      tab.key_repeat("m")
+      expect tab.stored(:local, "muted") != "true" and tab.screen() == before
+    }
+  }
 }
