@@ -15,14 +15,21 @@ const keys: List<shortcuts.Command<Command>> = [
   shortcuts.Command { id: Command.help, label: "How to play", keys: "?" },
 ]
 
+const verdict_keys = keys.filter(it => it.id is :restart | :watch | :mute)
+
 var listener = shortcuts.Listener()
 pub var shows_help = false
 
 // No game goes on behind the help.
 tested claim if @shows_help { session.phase != :playing }
 
-pub fn press_key(event: KeyEvent) {
-  if not event.repeat and @listener.press(event, keys) is some(command) { run(command) }
+pub fn press_key(event: KeyEvent) { run_shortcut(event, keys) }
+
+// A key never leaves a dialog, so the verdict has to listen for itself.
+pub fn press_key_at_verdict(event: KeyEvent) { run_shortcut(event, verdict_keys) }
+
+fn run_shortcut(event: KeyEvent, choices: [shortcuts.Command<Command>]) {
+  if not event.repeat and @listener.press(event, choices) is some(command) { run(command) }
 }
 
 fn run(command: Command) {

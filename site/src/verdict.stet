@@ -4,6 +4,7 @@ import ./commands
 import ./picker { Stars }
 import ./rules/scores { Score }
 import ./session
+import ./sound
 
 table title(stars: Int) -> Str {
   0    => "A dry supper"
@@ -35,7 +36,15 @@ pub view Verdict() {
 
   // It waits for the help, since its buttons would start a game behind that.
   if @is_open and not commands.shows_help {
-    <dialog.Dialog class="verdict" aria-labelledby="verdict" on.close={@is_open = false}>
+    <dialog.Dialog
+      class="verdict"
+      aria-labelledby="verdict"
+      on.close={@is_open = false}
+      on.keydown={
+        sound.wake()
+        commands.press_key_at_verdict(event)
+      }
+    >
       if session.is_watching {
         <CellarersGame score={Score(session.game)}/>
       } else {
