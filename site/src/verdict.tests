@@ -249,3 +249,20 @@ test "at the verdict, W has the cellarer play, and R at his verdict starts over"
   expect tab.count(role(:dialog)) == 0 and tab.is_visible("Float the cider to the door")
   expect buckets(tab) == [6000, 0, 0, 6000] and tab.is_visible("Best: 1 of 3")
 }
+
+test "one barrel of six is a sip for the cellarer, and none is a dry supper" {
+  set_time_limit(120s)
+  tab = open_game()
+  tab.click("The Dry Well, 0 stars")
+  hold_for(tab, 7s)
+  wait(8s)
+  hold_for(tab, 18s)
+  expect tab.texts(css("dialog p")) == ["The cistern ran dry with 1 of 6 barrels delivered."]
+  expect tab.texts(css("dialog h2")) == ["A sip for the cellarer"]
+  expect tab.count(css("dialog .earned")) == 0
+
+  tab.press("enter")
+  hold_for(tab, 25s)
+  expect tab.texts(css("dialog p")) == ["The cistern ran dry with 0 of 6 barrels delivered."]
+  expect tab.texts(css("dialog h2")) == ["A dry supper"]
+}
