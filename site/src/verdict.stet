@@ -6,11 +6,17 @@ import ./rules/scores { Score }
 import ./session
 import ./sound
 
-table title(stars: Int) -> Str {
-  0    => "A dry supper"
-  1    => "A cup for the abbot"
-  2    => "A merry refectory"
-  else => "Cider for the whole abbey!"
+fn title(score: Score) -> Str {
+  claim (result == "A dry supper") == (score.delivered == 0 and score.barrels > 0)
+  claim (result == "A sip for the cellarer") == (0 < score.delivered * 3 < score.barrels)
+  claim (result == "Cider for the whole abbey!") == (score.delivered >= score.barrels)
+
+  match score.stars() {
+    0 => "A dry supper"
+    1 => "A cup for the abbot"
+    2 => "A merry refectory"
+    else => "Cider for the whole abbey!"
+  }
 }
 
 pub fn summary(score: Score) -> Text {
@@ -74,7 +80,7 @@ view PlayersGame(score: Score) {
   stars = score.stars()
 
   <Stars count={stars}/>
-  <Heading on.enter={move_on(stars)}>{title(stars)}</Heading>
+  <Heading on.enter={move_on(stars)}>{title(score)}</Heading>
   <p>{summary(score)}</p>
   if session.has_beaten_record { <p class="record">"That's a new best."</p> }
   <div class="row">
