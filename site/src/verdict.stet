@@ -12,7 +12,8 @@ fn title(score: Score) -> Str {
   claim (result == "Cider for the whole abbey!") == (score.delivered >= score.barrels)
 
   match score.stars() {
-    0 => "A dry supper"
+    0 if score.delivered == 0 => "A dry supper"
+    0 => "A sip for the cellarer"
     1 => "A cup for the abbot"
     2 => "A merry refectory"
     else => "Cider for the whole abbey!"
