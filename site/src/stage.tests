@@ -109,3 +109,20 @@ test "reduced motion stills the ripples, and not the game" {
   wait(1s)
   expect (along_the_surface(tab) == before) == is_reduced
 }
+
+// This reads the apple on a barrel that lies in the open, as the page opens.
+fn apple_color(tab: BrowserTab) -> TestColor { paint_at(tab, 320.0, 514.0) }
+
+// A barrel is shaded from top to bottom, so one row of pixels differs a little from the next.
+fn are_alike(a: TestColor, b: TestColor) -> Bool {
+  [a.r - b.r, a.g - b.g, a.b - b.b, a.a - b.a].all(gap => gap.abs() <= 4)
+}
+
+test "a barrel isn't turned green as it crosses a wall" {
+  tab = open_game()
+  apple = apple_color(tab)
+  flood_and_freeze(tab, 4.4s)
+
+  // The first barrel is in the middle of the band, and this is its apple, just above the water.
+  expect are_alike(paint_at(tab, 601.0, 440.0), apple)
+}
