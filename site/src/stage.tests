@@ -1,6 +1,10 @@
 // These read the canvas. The floor is at y = 540, and the first crypt's wall is at x = 600.
 import test_tabs { BrowserTab, TestColor, wait }
 import ./helpers { buckets, clear_first_crypt, hold_for, open_game, paint_at }
+import ./rules/barrels
+import ./rules/cellarer { Cellarer }
+import ./rules/crypt { door_x }
+import ./rules/levels
 
 with test_tabs
 
@@ -125,4 +129,47 @@ test "a barrel isn't turned green as it crosses a wall" {
 
   // The first barrel is in the middle of the band, and this is its apple, just above the water.
   expect are_alike(paint_at(tab, 601.0, 440.0), apple)
+}
+
+// The wash between the edges is too faint to pass for one.
+fn is_bright_green(color: TestColor) -> Bool {
+  color.a > 100 and color.g > 180 and color.g > color.r + 50 and color.g > color.b + 30
+}
+
+test "as the cellarer plays, every barrel keeps its colors and every band shows both its edges" {
+  set_time_limit(120s)
+
+  // These have the widest band, a queue that's longer than a band, and the narrowest bands.
+  level = levels.all[each(0, 2, 6)]
+  var game = Game(level), cellarer = Cellarer()
+  tab = open_game()
+  apple = apple_color(tab)
+  tab.click("{level.name}, 0 stars")
+  tab.press("w")
+  for _ in 0..10 {
+    wait(800ms)
+    for _ in 0..48 { cellarer.play_tick(edit game) }
+    tab.press("p")
+    wait(200ms)
+
+    var edges = List<Int>()
+    for wall in level.crypt.walls {
+      for edge in [barrels.lowest_level(wall), barrels.highest_level(wall)] {
+        line = List.filled_by(8, i => paint_at(tab, frame.x(wall.x() + i), frame.y(edge)))
+        expect line.any(is_bright_green)
+        edges.push(edge)
+      }
+    }
+
+    // An apple is looked at if it's out of the water, and not just where an edge is marked.
+    for place in game.barrels.filter(x => x < door_x) {
+      height = barrels.keel_height(game.water, place) + 26
+      is_dry = height >= barrels.level_at(game.water, place) + 4
+      if is_dry and edges.all(edge => (edge - height).abs() > 2) {
+        expect are_alike(paint_at(tab, frame.x(place), frame.y(height)), apple)
+      }
+    }
+
+    tab.press("p")
+  }
 }
