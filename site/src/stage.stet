@@ -86,8 +86,8 @@ fn paint(pen: Pen, game: Game, scene: Scene) {
   pen.global_alpha = 0.45
   casks.draw(pen, game, scene)
   pen.global_alpha = 1
+  guides.draw_bands(pen, game, scene)
   brothers.draw(pen, game, scene)
-  guides.draw_bands(pen, game)
   guides.draw_signs(pen, game, scene)
 }
 

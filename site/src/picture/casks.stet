@@ -12,6 +12,15 @@ const half_length = F64(barrels.length) / 2.0 - 0.8
 pub const half_height = F64(barrels.height) / 2.0
 
 pub fn draw(pen: Pen, game: Game, scene: Scene) {
+  at_each_barrel(pen, game, scene, () => draw_one(pen))
+}
+
+pub fn trace_outlines(pen: Pen, game: Game, scene: Scene) {
+  pen.begin_path()
+  at_each_barrel(pen, game, scene, () => trace_outline(pen))
+}
+
+fn at_each_barrel(pen: Pen, game: Game, scene: Scene, paint: fn()) {
   for place in game.barrels {
     if place == door_x { continue }
     (x, keel) = (frame.x(place), barrels.keel_height(game.water, place))
@@ -19,7 +28,7 @@ pub fn draw(pen: Pen, game: Game, scene: Scene) {
     slope = flood.ripple(x + 12.0, scene) - flood.ripple(x - 12.0, scene)
     brush.at(pen, x, frame.y(keel) - half_height, () => {
       if is_afloat { pen.rotate(slope / 40.0) }
-      draw_one(pen)
+      paint()
     })
   }
 }
@@ -27,9 +36,7 @@ pub fn draw(pen: Pen, game: Game, scene: Scene) {
 // Draws a barrel on its side, around the origin.
 pub fn draw_one(pen: Pen) {
   pen.begin_path()
-  trace_stave(pen, -1.0, 1.0)
-  trace_stave(pen, 1.0, -1.0)
-  pen.close_path()
+  trace_outline(pen)
   pen.fill_style = brush.fade(pen, -half_height, half_height, "#e3a558", "#96521f")
   pen.fill()
   brush.stroke(pen, 1.6, "#2c180b")
@@ -47,6 +54,13 @@ pub fn draw_one(pen: Pen) {
   // The abbey's mark is an apple.
   brush.disc(pen, 0.0, -7.0, 4.2, "#b52f26")
   brush.line(pen, [(0.0, -10.5), (2.6, -13.4)], 1.8, "#3f6b2a")
+}
+
+fn trace_outline(pen: Pen) {
+  pen.move_to(-half_length, 0)
+  trace_stave(pen, -1.0, 1.0)
+  trace_stave(pen, 1.0, -1.0)
+  pen.close_path()
 }
 
 // `across` goes from -1 at the barrel's top to 1 at its bottom. `direction` is 1 for left to right.

@@ -4,6 +4,7 @@ import ../rules/barrels { Passage }
 import ../rules/crypt { Wall }
 import ../rules/game { Game }
 import ./brush { Pen }
+import ./casks
 import ./frame
 import ./scene { Scene }
 
@@ -15,9 +16,32 @@ table light(passage: Passage) -> Str {
   :too_high    => "255 110 95"
 }
 
-pub fn draw_bands(pen: Pen, game: Game) {
+pub fn draw_bands(pen: Pen, game: Game, scene: Scene) {
+  // The bands go over the water, but around the barrels.
+  pen.save()
+  casks.trace_outlines(pen, game, scene)
+  pen.rect(0, 0, frame.width, frame.height)
+  pen.clip(:evenodd)
   for i, wall in game.water.crypt.walls {
     draw_band(pen, wall, barrels.passage(game.water, i) == :clear)
+  }
+
+  pen.restore()
+
+  // A queue can hide a whole band, so its edges carry on across the barrels as dots.
+  pen.save()
+  casks.trace_outlines(pen, game, scene)
+  pen.clip()
+  for wall in game.water.crypt.walls { draw_dotted_edges(pen, wall) }
+  pen.restore()
+}
+
+fn draw_dotted_edges(pen: Pen, wall: Wall) {
+  x = frame.x(wall.x())
+  pen.set_line_dash([3.0, 5.0])
+  for level in [barrels.lowest_level(wall), barrels.highest_level(wall)] {
+    y = frame.y(level)
+    brush.line(pen, [(x - band_reach, y), (x + band_reach, y)], 2.0, "rgb({light(:clear)})")
   }
 }
 
