@@ -173,3 +173,18 @@ test "as the cellarer plays, every barrel keeps its colors and every band shows 
     tab.press("p")
   }
 }
+
+// This gives the pixels along a line through a tank's name, which is in its middle.
+fn across_name(tab: BrowserTab, tank: frame.Rect) -> List<TestColor> {
+  (x, y) = (tank.x + tank.width / 2.0, tank.y + tank.height / 2.0)
+  List.filled_by(24, i => paint_at(tab, x - 36.0 + 3.0 * F64(i), y))
+}
+
+test "no stream runs through the drain's name in the crypt for 2027-03-01" {
+  tab = open_game()
+  tab.click("Tonight's crypt, 0 stars")
+  name = across_name(tab, frame.drain)
+  hold_for(tab, 5s)
+  wait(1s)
+  expect across_name(tab, frame.drain) == name
+}
