@@ -174,10 +174,15 @@ test "as the cellarer plays, every barrel keeps its colors and every band shows 
   }
 }
 
-// This gives the pixels along a line through a tank's name, which is in its middle.
+// These give the pixels along a line through a tank's name, which is in its middle.
 fn across_name(tab: BrowserTab, tank: frame.Rect) -> List<TestColor> {
   (x, y) = (tank.x + tank.width / 2.0, tank.y + tank.height / 2.0)
   List.filled_by(24, i => paint_at(tab, x - 36.0 + 3.0 * F64(i), y))
+}
+
+fn down_name(tab: BrowserTab, tank: frame.Rect) -> List<TestColor> {
+  (x, y) = (tank.x + tank.width / 2.0, tank.y + tank.height / 2.0)
+  List.filled_by(11, i => paint_at(tab, x, y - 10.0 + 2.0 * F64(i)))
 }
 
 test "no stream runs through the drain's name in the crypt for 2027-03-01" {
@@ -187,4 +192,29 @@ test "no stream runs through the drain's name in the crypt for 2027-03-01" {
   hold_for(tab, 5s)
   wait(1s)
   expect across_name(tab, frame.drain) == name
+}
+
+test "both names look the same in every crypt, with all of its grates running" {
+  set_time_limit(120s)
+  tab = open_game()
+  names = [frame.cistern, frame.drain].map(tank => across_name(tab, tank))
+  expect names.all(name => name.any(color => color.r > 180) and name.any(color => color.r < 60))
+  tab.click("{levels.all[each(0..levels.all.size)].name}, 0 stars")
+  hold_for(tab, 7s)
+  wait(400ms)
+  expect [frame.cistern, frame.drain].map(tank => across_name(tab, tank)) == names
+}
+
+test "both names look the same as the surface goes past them" {
+  set_time_limit(120s)
+  tab = open_game()
+  tab.click("The Low Arch, 0 stars")
+  names = [frame.cistern, frame.drain].map(tank => down_name(tab, tank))
+  for _ in 0..12 {
+    hold_for(tab, 1s)
+    wait(3s)
+    expect [frame.cistern, frame.drain].map(tank => down_name(tab, tank)) == names
+  }
+
+  expect buckets(tab)[2] > 4000
 }
