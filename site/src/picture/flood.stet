@@ -10,8 +10,8 @@ const foam = "rgb(205 242 248 / 0.9)"
 const falling = "rgb(120 205 228 / 0.72)"
 
 pub fn draw(pen: Pen, water: Water, scene: Scene) {
-  draw_tank(pen, frame.cistern, F64(water.cistern) / F64(water.total), "Cistern")
-  draw_tank(pen, frame.drain, F64(water.drain) / F64(water.total), "Drain")
+  draw_tank(pen, frame.cistern, F64(water.cistern) / F64(water.total))
+  draw_tank(pen, frame.drain, F64(water.drain) / F64(water.total))
   if scene.inflow > 0.0 { draw_inflow(pen, water, scene) }
   if scene.outflow > 0.0 { draw_outflow(pen, water, scene) }
 
@@ -22,6 +22,8 @@ pub fn draw(pen: Pen, water: Water, scene: Scene) {
   }
 
   pen.restore()
+  draw_nameplate(pen, frame.cistern, "Cistern")
+  draw_nameplate(pen, frame.drain, "Drain")
 }
 
 fn surface_of(tank: Rect, share: F64) -> F64 { tank.y + tank.height * (1.0 - share) }
@@ -30,19 +32,23 @@ fn drain_surface(water: Water) -> F64 {
   surface_of(frame.drain, F64(water.drain) / F64(water.total))
 }
 
-fn draw_tank(pen: Pen, tank: Rect, share: F64, name: Str) {
+fn draw_tank(pen: Pen, tank: Rect, share: F64) {
   (surface, bottom) = (surface_of(tank, share), tank.y + tank.height)
   pen.fill_style = brush.fade(pen, tank.y, bottom, "#3a9cba", "#1a5878")
   pen.fill_rect(tank.x, surface, tank.width, bottom - surface)
   box(pen, tank.x, surface, tank.width, min(1.5, bottom - surface), foam)
-  brush.label(
-    pen,
-    name,
-    tank.x + tank.width / 2.0,
-    tank.y + tank.height / 2.0,
-    19,
-    "rgb(235 248 255 / 0.8)",
-  )
+}
+
+// It's solid and goes on last, so that no surface, stream or spray runs through the name.
+fn draw_nameplate(pen: Pen, tank: Rect, name: Str) {
+  brush.at(pen, tank.x + tank.width / 2.0, tank.y + tank.height / 2.0, () => {
+    pen.begin_path()
+    pen.round_rect(-44, -13, 88, 26, 5)
+    pen.fill_style = "#17121b"
+    pen.fill()
+    brush.stroke(pen, 1.5, "#8a6f45")
+    brush.label(pen, name, 0.0, 1.0, 19, "#efe4cd")
+  })
 }
 
 fn clip_to_open_space(pen: Pen, crypt: Crypt) {
