@@ -1,5 +1,5 @@
 // These read the canvas. The floor is at y = 540, and the first crypt's wall is at x = 600.
-import test_tabs { BrowserTab, TestColor, wait }
+import test_tabs { BoundingBox, BrowserTab, TestColor, css, wait }
 import ./helpers { buckets, clear_first_crypt, hold_for, open_game, paint_at }
 import ./rules/barrels
 import ./rules/cellarer { Cellarer }
@@ -217,4 +217,24 @@ test "both names look the same as the surface goes past them" {
   }
 
   expect buckets(tab)[2] > 4000
+}
+
+// This is in the picture's own units.
+fn card_box(tab: BrowserTab) -> BoundingBox {
+  (card, picture) = (tab.bounding_box(css(".banner")), tab.bounding_box(css("#crypt")))
+  scale = frame.width / picture.width
+  BoundingBox {
+    x: (card.x - picture.x) * scale,
+    y: (card.y - picture.y) * scale,
+    width: card.width * scale,
+    height: card.height * scale,
+  }
+}
+
+test "on a phone, the opening card hides neither the cistern's wheel nor the cart" {
+  tab = open_game()
+  tab.resize(390, 800)
+  wheel = BoundingBox { x: 235.0, y: 96.0, width: 38.0, height: 38.0 }
+  cart = BoundingBox { x: 846.0, y: 97.0, width: 188.0, height: 53.0 }
+  expect not card_box(tab).overlaps(wheel) and not card_box(tab).overlaps(cart)
 }
