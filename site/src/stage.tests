@@ -3,7 +3,7 @@ import test_tabs { BoundingBox, BrowserTab, TestColor, css, wait }
 import ./helpers { buckets, clear_first_crypt, hold_for, open_game, paint_at }
 import ./rules/barrels
 import ./rules/cellarer { Cellarer }
-import ./rules/crypt { door_x }
+import ./rules/crypt { brim, door_x }
 import ./rules/levels
 
 with test_tabs
@@ -237,4 +237,24 @@ test "on a phone, the opening card hides neither the cistern's wheel nor the car
   wheel = BoundingBox { x: 235.0, y: 96.0, width: 38.0, height: 38.0 }
   cart = BoundingBox { x: 846.0, y: 97.0, width: 188.0, height: 53.0 }
   expect not card_box(tab).overlaps(wheel) and not card_box(tab).overlaps(cart)
+}
+
+test "in windows of every shape, the opening card is below the yard and above any band or barrel" {
+  set_time_limit(240s)
+
+  // No arch is above the brim, and barrels start on the floor.
+  highest_band = frame.y(brim - barrels.freeboard)
+  tab = open_game()
+  var misfits = List<(Int, Int)>()
+  for width in [320, 345, 390, 430, 568, 667, 860, 1366] {
+    for height in [375, 480, 550, 665, 800, 1180] {
+      tab.resize(width, height)
+      card = card_box(tab)
+      is_clear = card.y >= frame.ground and card.y + card.height <= highest_band
+      is_whole = card.x >= 0.0 and card.x + card.width <= frame.width
+      if not is_clear or not is_whole { misfits.push((width, height)) }
+    }
+  }
+
+  expect misfits == []
 }
