@@ -70,9 +70,10 @@ h1 {
   height: 100%;
 }
 
+/* It lies across the vaults, which are below the yard and above every band. */
 .banner {
   position: absolute;
-  top: 20%;
+  top: 25%;
   left: 50%;
   display: grid;
   width: max-content;
@@ -90,6 +91,17 @@ h1 {
 .banner strong {
   color: var(--candle);
   font-size: 1.45em;
+}
+
+/* In a small picture it closes up, so that its words can stay large enough to read. */
+@container (max-width: 640px) {
+  .banner { max-width: 98%; padding: 0.2em 0.5em 0.3em; border-radius: 6px; line-height: 1.15; }
+  .banner strong { font-size: 1.25em; }
+}
+
+@container (max-width: 340px) {
+  .banner { display: block; font-size: min(0.7rem, 4.2cqw); }
+  .banner strong { margin-inline-end: 0.5em; font-size: 1em; }
 }
 
 .handle {
@@ -209,7 +221,6 @@ dialog.help { width: 34rem; }
   button.big { width: 100%; height: 104px; }
   .toolbar button { width: 34px; min-width: 0; padding: 0; }
   .stage { margin-inline: -12px; border-radius: 0; }
-  .banner { top: 3%; }
   .caption { min-height: 2lh; font-size: 0.95rem; }
   .turn-hint { display: block; margin: 0; font-size: 0.8rem; text-align: center; }
 }
