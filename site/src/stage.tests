@@ -258,3 +258,16 @@ test "in windows of every shape, the opening card is below the yard and above an
 
   expect misfits == []
 }
+
+fn is_stone(tab: BrowserTab, x: F64, y: F64) -> Bool {
+  color = paint_at(tab, x, y, canvas: "#backdrop")
+  color.r > 110 and color.b > 85
+}
+
+test "a barrel that's caught at the far lip of a sill has stone under both its ends" {
+  tab = open_game()
+  hold_for(tab, 4.4s)
+  wait(12s)
+  expect is_wood(tab, 637.0, 474.0) and not is_water(tab, 637.0, 490.0)
+  expect is_stone(tab, 615.0, 483.0) and is_stone(tab, 659.0, 483.0)
+}
