@@ -271,3 +271,23 @@ test "a barrel that's caught at the far lip of a sill has stone under both its e
   expect is_wood(tab, 637.0, 474.0) and not is_water(tab, 637.0, 490.0)
   expect is_stone(tab, 615.0, 483.0) and is_stone(tab, 659.0, 483.0)
 }
+
+test "wherever a barrel can be left high and dry, there's stone under all of it" {
+  set_time_limit(120s)
+  tab = open_game()
+  for level in levels.all {
+    tab.click("{level.name}, 0 stars")
+    dry = Game(level).water
+    var footings = Set<(Int, Int)>()
+    for place in 0..door_x {
+      keel = barrels.keel_height(dry, place)
+      if keel == 0 { continue }
+      for x in place - 23..=place + 23 {
+        if x % 10 == 0 { footings.add((x, keel)) }
+      }
+    }
+
+    expect footings.size >= level.crypt.walls.size
+    for (x, keel) in footings { expect is_stone(tab, frame.x(x), frame.y(keel - 3)) }
+  }
+}
