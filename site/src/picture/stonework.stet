@@ -1,6 +1,7 @@
 // Everything underground that doesn't move.
 import browser
 import math { pi }
+import ../rules/barrels
 import ../rules/crypt { Crypt, Wall, brim, door_x }
 import ./brush { Pen, Stone, box, glow, masonry }
 import ./frame { Rect, floor, half_wall, vault_crown, vault_foot }
@@ -114,6 +115,7 @@ fn draw_wall(pen: Pen, wall: Wall) {
   (x, top, arch) = (frame.x(wall.x()), frame.y(wall.top), frame.y(wall.arch))
   (side, width) = (x - half_wall, half_wall * 2.0)
   draw_archway(pen, x, arch, top)
+  draw_ledge(pen, x, top)
   masonry(pen, Rect { x: side, y: vault_foot, width, height: arch - vault_foot }, dressed)
   box(pen, side - 4.0, vault_foot - 7.0, width + 8.0, 8.0, "#a8987c")
   box(pen, side, arch - 13.0, width, 13.0, coping)
@@ -133,10 +135,15 @@ fn draw_archway(pen: Pen, x: F64, crown: F64, sill: F64) {
   pen.fill_style = "#110e11"
   pen.fill()
   pen.restore()
+}
 
-  // A barrel that's stranded half over the wall is seen to rest on this ledge.
-  brush.polygon(pen, [(x - 40.0, sill), (x + 40.0, sill), (x, sill + 26.0)], "#4d4237")
-  box(pen, x - 44.0, sill, 88.0, 5.0, "#7c6f5c")
+// A barrel can be stranded with only an inch over the wall, and all of it rests on this ledge.
+fn draw_ledge(pen: Pen, x: F64, sill: F64) {
+  reach = F64(barrels.reach + barrels.length / 2)
+  for course, color in ["#97876c", "#6f624f", "#5b4e41", "#4d4237"] {
+    half = reach - 11.0 * F64(course)
+    box(pen, x - half, sill + 6.0 * F64(course), half * 2.0, 6.0, color)
+  }
 }
 
 fn draw_drains(pen: Pen, crypt: Crypt) {
