@@ -1,26 +1,10 @@
 #!/usr/bin/env python3
 """Listens to what the game sends to the speakers."""
 from support.chromium import open_game
+from support.microphone import MICROPHONE
 
 # This is a thousandth of full volume. The quietest sound, the grates', is ten times louder.
 SILENCE = 0.001
-
-MICROPHONE = """{
-  const connect = AudioNode.prototype.connect
-  AudioNode.prototype.connect = function (to, ...rest) {
-    if (to instanceof AudioDestinationNode) {
-      window.microphone ??= new AnalyserNode(this.context)
-      connect.call(this, microphone)
-    }
-    return connect.call(this, to, ...rest)
-  }
-
-  window.loudness = () => {
-    const samples = new Float32Array(microphone.fftSize)
-    microphone.getFloatTimeDomainData(samples)
-    return Math.max(...samples.map(Math.abs))
-  }
-}"""
 
 
 def switch_sound(page, state):
