@@ -1,5 +1,7 @@
+import time { Date }
 import ./crypt { Crypt, Wall }
 import ./levels
+import ./nightly
 
 // The first wall, at 250, is clear from 123 to 183. The second, at 500, is clear from 53 to 83.
 fn flooded_to(level: Int, take places: List<barrels.Place>) -> Game {
@@ -38,4 +40,34 @@ test "he moves his hand at most five times a second, and a player who copies him
   }
 
   expect copied == his and copied.is_won()
+}
+
+fn mix(edit hash: Int, numbers: [Int]) {
+  for number in numbers { hash = (hash * 31 + number) % 1_000_000_007 }
+}
+
+// This covers the walls, and the water and every barrel after each tick of his game.
+fn fingerprint(level: Level) -> Int {
+  var game = Game(level), monk = Cellarer(), hash = 0
+  for wall in level.crypt.walls { mix(edit hash, [wall.x(), wall.top, wall.arch]) }
+  while not game.is_over() {
+    monk.play_tick(edit game)
+    mix(edit hash, [game.water.cistern, game.water.drain])
+    for x in game.barrels { mix(edit hash, [x]) }
+  }
+
+  hash
+}
+
+// These numbers were taken before there were any tuns or kegs.
+test "the first eight crypts, and his games in them, stay the same to the tick" {
+  expect levels.all[..8].map(fingerprint)
+    == [204674830, 869411619, 461771710, 809528644, 304032684, 879780379, 276797705, 350543409]
+}
+
+test "a year of nightly crypts, and his games in them, stay the same to the tick" {
+  set_time_limit(120s)
+  first = Date.parse("2027-01-01") else panic("not a date")
+  year = List.filled_by(365, day => first.plus_days(day) else panic("not a date"))
+  expect year.sum(date => fingerprint(nightly.level_for(date))) == 185_829_016_780
 }
