@@ -19,7 +19,7 @@ var rush: GainNode? = none
 var speaker: GainNode? = none
 
 live delivered = session.game.delivered()
-live crossings = session.game.barrels.sum(x => session.level.crypt.chamber_at(x))
+live crossings = session.game.barrels.sum(it => session.level.crypt.chamber_at(it.x))
 
 pub fn toggle() { @muted.set(not @is_muted) }
 

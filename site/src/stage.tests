@@ -1,7 +1,7 @@
 // These read the canvas. The floor is at y = 540, and the first crypt's wall is at x = 600.
 import test_tabs { BoundingBox, BrowserTab, TestColor, css, wait }
 import ./helpers { buckets, clear_first_crypt, hold_for, open_game, paint_at }
-import ./rules/barrels
+import ./rules/barrels { Kind }
 import ./rules/cellarer { Cellarer }
 import ./rules/crypt { brim, door_x }
 import ./rules/levels
@@ -154,7 +154,7 @@ test "as the cellarer plays, every barrel keeps its colors and every band shows 
 
     var edges = List<Int>()
     for wall in level.crypt.walls {
-      for edge in [barrels.lowest_level(wall), barrels.highest_level(wall)] {
+      for edge in [Kind.plain.lowest_level(wall), Kind.plain.highest_level(wall)] {
         line = List.filled_by(8, i => paint_at(tab, frame.x(wall.x() + i), frame.y(edge)))
         expect line.any(is_bright_green)
         edges.push(edge)
@@ -162,11 +162,11 @@ test "as the cellarer plays, every barrel keeps its colors and every band shows 
     }
 
     // An apple is looked at if it's out of the water, and not just where an edge is marked.
-    for place in game.barrels.filter(x => x < door_x) {
-      height = barrels.keel_height(game.water, place) + 26
-      is_dry = height >= barrels.level_at(game.water, place) + 4
+    for barrel in game.barrels.filter(it => it.is_in_crypt()) {
+      height = barrels.keel_height(game.water, barrel) + 26
+      is_dry = height >= barrels.level_at(game.water, barrel.x) + 4
       if is_dry and edges.all(edge => (edge - height).abs() > 2) {
-        expect are_alike(paint_at(tab, frame.x(place), frame.y(height)), apple)
+        expect are_alike(paint_at(tab, frame.x(barrel.x), frame.y(height)), apple)
       }
     }
 
@@ -243,7 +243,7 @@ test "in windows of every shape, the opening card is below the yard and above an
   set_time_limit(240s)
 
   // No arch is above the brim, and barrels start on the floor.
-  highest_band = frame.y(brim - barrels.freeboard)
+  highest_band = frame.y(brim - Kind.keg.freeboard)
   tab = open_game()
   var misfits = List<(Int, Int)>()
   for width in [320, 345, 390, 430, 568, 667, 860, 1366] {
@@ -280,7 +280,7 @@ test "wherever a barrel can be left high and dry, there's stone under all of it"
     dry = Game(level).water
     var footings = Set<(Int, Int)>()
     for place in 0..door_x {
-      keel = barrels.keel_height(dry, place)
+      keel = barrels.keel_height(dry, barrels.plain(place))
       if keel == 0 { continue }
       for x in place - 23..=place + 23 {
         if x % 10 == 0 { footings.add((x, keel)) }

@@ -73,7 +73,7 @@ fn draw_barrel(pen: Pen, x: F64, y: F64, scale: F64) {
 
 fn draw_haul(pen: Pen, game: Game, progress: F64) {
   x = frame.x(door_x)
-  afloat = frame.y(barrels.keel_height(game.water, door_x)) - casks.half_height
+  afloat = frame.y(barrels.keel_height(game.water, barrels.plain(door_x))) - casks.half_height
   y = between(afloat, threshold - 14.0, progress)
   brush.line(pen, [(x, threshold - 31.0), (x, y)], 2.0, "#e8d9ae")
   draw_barrel(pen, x, y, between(1.0, far_scale, progress))

@@ -1,15 +1,14 @@
 // The barrels.
 import browser
-import ../rules/barrels
-import ../rules/crypt { door_x }
+import ../rules/barrels { Kind }
 import ../rules/game { Game }
 import ./brush { Pen }
 import ./flood
 import ./frame
 import ./scene { Scene }
 
-const half_length = F64(barrels.length) / 2.0 - 0.8
-pub const half_height = F64(barrels.height) / 2.0
+const half_length = F64(Kind.plain.length) / 2.0 - 0.8
+pub const half_height = F64(Kind.plain.height()) / 2.0
 
 pub fn draw(pen: Pen, game: Game, scene: Scene) {
   at_each_barrel(pen, game, scene, () => draw_one(pen))
@@ -21,10 +20,10 @@ pub fn trace_outlines(pen: Pen, game: Game, scene: Scene) {
 }
 
 fn at_each_barrel(pen: Pen, game: Game, scene: Scene, paint: fn()) {
-  for place in game.barrels {
-    if place == door_x { continue }
-    (x, keel) = (frame.x(place), barrels.keel_height(game.water, place))
-    is_afloat = keel == barrels.level_at(game.water, place) - barrels.draft
+  for barrel in game.barrels {
+    if not barrel.is_in_crypt() { continue }
+    (x, keel) = (frame.x(barrel.x), barrels.keel_height(game.water, barrel))
+    is_afloat = keel == barrels.level_at(game.water, barrel.x) - barrel.kind.draft
     slope = flood.ripple(x + 12.0, scene) - flood.ripple(x - 12.0, scene)
     brush.at(pen, x, frame.y(keel) - half_height, () => {
       if is_afloat { pen.rotate(slope / 40.0) }

@@ -1,6 +1,6 @@
 // Marks that show what each wall needs. They differ in shape as well as in color.
 import browser
-import ../rules/barrels { Passage }
+import ../rules/barrels { Kind, Passage }
 import ../rules/crypt { Wall }
 import ../rules/game { Game }
 import ./brush { Pen }
@@ -23,7 +23,7 @@ pub fn draw_bands(pen: Pen, game: Game, scene: Scene) {
   pen.rect(0, 0, frame.width, frame.height)
   pen.clip(:evenodd)
   for i, wall in game.water.crypt.walls {
-    draw_band(pen, wall, barrels.passage(game.water, i) == :clear)
+    draw_band(pen, wall, game.band_kind(wall), game.passage(i) == :clear)
   }
 
   pen.restore()
@@ -32,22 +32,22 @@ pub fn draw_bands(pen: Pen, game: Game, scene: Scene) {
   pen.save()
   casks.trace_outlines(pen, game, scene)
   pen.clip()
-  for wall in game.water.crypt.walls { draw_dotted_edges(pen, wall) }
+  for wall in game.water.crypt.walls { draw_dotted_edges(pen, wall, game.band_kind(wall)) }
   pen.restore()
 }
 
-fn draw_dotted_edges(pen: Pen, wall: Wall) {
+fn draw_dotted_edges(pen: Pen, wall: Wall, kind: Kind) {
   x = frame.x(wall.x())
   pen.set_line_dash([3.0, 5.0])
-  for level in [barrels.lowest_level(wall), barrels.highest_level(wall)] {
+  for level in [kind.lowest_level(wall), kind.highest_level(wall)] {
     y = frame.y(level)
     brush.line(pen, [(x - band_reach, y), (x + band_reach, y)], 2.0, "rgb({light(:clear)})")
   }
 }
 
-// A barrel can cross the wall while the surface is inside this band.
-fn draw_band(pen: Pen, wall: Wall, is_clear: Bool) {
-  (top, bottom) = (frame.y(barrels.highest_level(wall)), frame.y(barrels.lowest_level(wall)))
+// That kind of barrel can cross the wall while the surface is inside this band.
+fn draw_band(pen: Pen, wall: Wall, kind: Kind, is_clear: Bool) {
+  (top, bottom) = (frame.y(kind.highest_level(wall)), frame.y(kind.lowest_level(wall)))
   (from, to) = (frame.x(wall.x()) - band_reach, frame.x(wall.x()) + band_reach)
   strength = if is_clear { 1.0 } else { 0.7 }
   green = pen.create_linear_gradient(from, 0, to, 0)
@@ -64,8 +64,8 @@ fn draw_band(pen: Pen, wall: Wall, is_clear: Bool) {
 
 pub fn draw_signs(pen: Pen, game: Game, scene: Scene) {
   for i, wall in game.water.crypt.walls {
-    passage = barrels.passage(game.water, i)
-    is_urgent = passage != :clear and game.barrels.any(x => barrels.is_crossing(wall, x))
+    passage = game.passage(i)
+    is_urgent = passage != :clear and (game.next_to_cross(wall)?.is_crossing(wall) else false)
     size = if is_urgent { 1.25 + 0.12 * (scene.seconds * 7.0).sin() } else { 0.85 }
     brush.at(pen, frame.x(wall.x()), frame.vault_foot + 24.0, () => {
       pen.scale(size, size)

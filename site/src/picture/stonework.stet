@@ -1,7 +1,7 @@
 // Everything underground that doesn't move.
 import browser
 import math { pi }
-import ../rules/barrels
+import ../rules/barrels { Kind }
 import ../rules/crypt { Crypt, Wall, brim, door_x }
 import ./brush { Pen, Stone, box, glow, masonry }
 import ./frame { Rect, floor, half_wall, vault_crown, vault_foot }
@@ -139,7 +139,7 @@ fn draw_archway(pen: Pen, x: F64, crown: F64, sill: F64) {
 
 // A barrel can be stranded with only an inch over the wall, and all of it rests on this ledge.
 fn draw_ledge(pen: Pen, x: F64, sill: F64) {
-  reach = F64(barrels.reach + barrels.length / 2)
+  reach = F64(Kind.plain.reach() + Kind.plain.length / 2)
   for course, color in ["#97876c", "#6f624f", "#5b4e41", "#4d4237"] {
     half = reach - 11.0 * F64(course)
     box(pen, x - half, sill + 6.0 * F64(course), half * 2.0, 6.0, color)

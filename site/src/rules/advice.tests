@@ -1,3 +1,6 @@
+import ./barrels { keg, plain, tun }
+import ./crypt
+import ./game { Level }
 import ./levels
 
 fn run(edit game: Game, seconds: Int, is_sluice_open: Bool) -> Text {
@@ -15,8 +18,8 @@ test "the advice follows the barrels over a high wall and under a low arch" {
 }
 
 test "a barrel that's aground in the last chamber needs water" {
-  var stranded = Game(game.Level { ..levels.all[0], barrels: [800] })
-  while stranded.barrels == [800] {
+  var stranded = Game(Level { ..levels.all[0], barrels: [plain(800)] })
+  while stranded.barrels[0].x == 800 {
     expect advise(stranded) == "The barrels are aground short of the door. Hold to float them."
     stranded.tick(true)
   }
@@ -26,7 +29,32 @@ test "a barrel that's aground in the last chamber needs water" {
 
 test "the advice names the wall that's ahead of the barrel" {
   for (x, name) in [(550, "third"), (700, "fourth"), (900, "fifth")] {
-    waiting = Game(game.Level { ..levels.all[7], barrels: [x] })
+    waiting = Game(Level { ..levels.all[7], barrels: [plain(x)] })
     expect advise(waiting) == "Too shallow for the {name} wall. Hold to raise the water."
   }
+}
+
+test "a tun is aground short of the door, though the kegs on either side of it are afloat" {
+  var game = Game(Level { ..levels.all[0], barrels: [keg(900), tun(800), keg(700)] })
+  while game.water.levels[1] < 35 {
+    expect advise(game) == "The barrels are aground short of the door. Hold to float them."
+    game.tick(true)
+  }
+
+  expect advise(game) == "Every wall is behind them. Let them drift to the door."
+}
+
+test "a tun that's been delivered needs no water" {
+  var game = Game(Level { ..levels.all[0], barrels: [tun(crypt.door_x), keg(700)] })
+  while game.water.levels[1] < 13 { game.tick(true) }
+  expect advise(game) == "Every wall is behind them. Let them drift to the door."
+}
+
+test "the advice is for the next barrel to cross, and not for the one behind it" {
+  // This wall is clear from 73 for a keg, and from 95 for a tun.
+  var keg_first = Game(Level { ..levels.all[0], barrels: [keg(100), tun(40)] })
+  var tun_first = Game(Level { ..levels.all[0], barrels: [tun(100), keg(40)] })
+  expect run(edit keg_first, 4, true)
+    == "The first wall is clear. Keep the water in its green band."
+  expect run(edit tun_first, 4, true) == "Too shallow for the first wall. Hold to raise the water."
 }

@@ -1,125 +1,159 @@
-// How barrels float and drift. A barrel is just the place of its middle, and a list of them starts
-// with the one that's nearest the door.
+// How barrels float and drift. A list of them starts with the one that's nearest the door.
 import ./crypt { Wall, bay, door_x, wall_thickness }
 import ./water { Water }
 
-pub const length = 48
+// A floating barrel has its draft under the surface, and its freeboard above it.
+pub table Kind | length: Int | draft: Int | freeboard: Int {
+  plain        | 48          | 22         | 16
+  tun          | 64          | 34         | 20
+  keg          | 32          | 12         | 14
+}
 
-// A floating barrel has this much of itself under the surface, and this much above it.
-pub const draft = 22
-pub const freeboard = 16
-pub const height = draft + freeboard
+pub fn Kind.height(self) -> Int { @draft + @freeboard }
 
 // A barrel whose middle is nearer than this to a wall's is partly over that wall.
-pub const reach = (length + wall_thickness) / 2
+pub fn Kind.reach(self) -> Int { (@length + wall_thickness) / 2 }
+
+// These are the lowest and highest levels at which a barrel can cross a wall.
+pub fn Kind.lowest_level(self, wall: Wall) -> Int { wall.top + @draft + 1 }
+pub fn Kind.highest_level(self, wall: Wall) -> Int { wall.arch - @freeboard - 1 }
 
 pub type Place = Int where 0 <= it <= door_x
+
+// `x` is the place of its middle.
+pub data Barrel { kind: Kind, x: Place }
+
+pub fn plain(x: Place) -> Barrel { Barrel { kind: :plain, x } }
+pub fn tun(x: Place) -> Barrel { Barrel { kind: :tun, x } }
+pub fn keg(x: Place) -> Barrel { Barrel { kind: :keg, x } }
+
+pub fn Barrel.is_delivered(self) -> Bool { @x == door_x }
+pub fn Barrel.is_in_crypt(self) -> Bool { @x < door_x }
+
+// Whether its next inch would take it onto, along or off this wall.
+pub fn Barrel.is_crossing(self, wall: Wall) -> Bool {
+  wall.x() - @kind.reach() <= @x and not @is_past(wall)
+}
+
+pub fn Barrel.is_past(self, wall: Wall) -> Bool { wall.x() + @kind.reach() <= @x }
+
+// These are its two ends. The front is the one that's nearer the door.
+pub fn Barrel.front(self) -> Int { @x + @kind.length / 2 }
+pub fn Barrel.back(self) -> Int { @x - @kind.length / 2 }
+
 pub type Passage = too_shallow | clear | too_high
 pub type Motion = drifting | aground | queued | stopped(Passage) | delivered
 
-// These are the lowest and highest levels at which a barrel can cross a wall.
-pub fn lowest_level(wall: Wall) -> Int { wall.top + draft + 1 }
-pub fn highest_level(wall: Wall) -> Int { wall.arch - freeboard - 1 }
-
-pub fn passage(water: Water, wall_index: Int) -> Passage {
+pub fn passage(water: Water, wall_index: Int, kind: Kind) -> Passage {
   wall = water.crypt.walls[wall_index]
   level = water.levels[wall_index]
-  if level < lowest_level(wall) { return :too_shallow }
-  if level > highest_level(wall) { return :too_high }
+  if level < kind.lowest_level(wall) { return :too_shallow }
+  if level > kind.highest_level(wall) { return :too_high }
   :clear
 }
 
 pub fn level_at(water: Water, x: Place) -> Int { water.levels[water.crypt.chamber_at(x)] }
 
-// Whether a barrel's next inch would take it onto, along or off this wall.
-pub fn is_crossing(wall: Wall, x: Place) -> Bool { wall.x() - reach <= x < wall.x() + reach }
-
 // No two barrels overlap, apart from those that have gone out of the door.
-pub fn are_in_line(barrels: [Place]) -> Bool {
-  every i in 1..barrels.size {
-    barrels[i - 1] == door_x or barrels[i] + length <= barrels[i - 1]
+pub fn are_in_line(barrels: [Barrel]) -> Bool {
+  every behind in 0..barrels.size {
+    every ahead in 0..behind {
+      barrels[ahead].is_delivered() or barrels[behind].front() <= barrels[ahead].back()
+    }
   }
-}
-
-// Checking neighbors is enough: any two barrels that are still in the crypt are a length apart.
-pub proof fn none_overlap(barrels: [Place], ahead: Int, behind: Int) {
-  require are_in_line(barrels) and 0 <= ahead < behind < barrels.size
-  claim barrels[ahead] == door_x or barrels[ahead] - barrels[behind] >= length
-
-  if ahead + 1 < behind { none_overlap(barrels, ahead, behind - 1) }
 }
 
 // Says what a barrel is doing, or what keeps it from moving.
-pub fn motion(water: Water, barrels: [Place], index: Int) -> Motion {
-  x = barrels[index]
-  if x == door_x { return :delivered }
-  if index > 0 and barrels[index - 1] < door_x and barrels[index - 1] <= x + length {
+pub fn motion(water: Water, barrels: [Barrel], index: Int) -> Motion {
+  barrel = barrels[index]
+  if barrel.is_delivered() { return :delivered }
+  if index > 0
+      and barrels[index - 1].is_in_crypt()
+      and barrels[index - 1].back() <= barrel.front() {
     return :queued
   }
 
-  if water.crypt.walls.find_where(wall => is_crossing(wall, x)) is some(wall_index) {
-    way = passage(water, wall_index)
+  if water.crypt.walls.find_where(wall => barrel.is_crossing(wall)) is some(wall_index) {
+    way = passage(water, wall_index, barrel.kind)
     if way != :clear { return :stopped(way) }
   }
 
-  if level_at(water, x) > draft { :drifting } else { :aground }
+  if level_at(water, barrel.x) > barrel.kind.draft { :drifting } else { :aground }
 }
 
 // The rule in the brief's terms, apart from how `motion` works it out: there's water under the
 // barrel, and at any wall in its way there's room below and above it, judged from both sides.
-pub spec fn has_clearance(water: Water, x: Place) -> Bool {
-  water.levels[water.crypt.chamber_at(x)] > draft and every i, wall in water.crypt.walls {
-    is_in_the_way = x + 1 + length / 2 > wall.at * bay - wall_thickness / 2
-      and x - length / 2 < wall.at * bay + wall_thickness / 2
+pub spec fn has_clearance(water: Water, barrel: Barrel) -> Bool {
+  (kind, x) = (barrel.kind, barrel.x)
+  water.levels[water.crypt.chamber_at(x)] > kind.draft and every i, wall in water.crypt.walls {
+    is_in_the_way = x + 1 + kind.length / 2 > wall.at * bay - wall_thickness / 2
+      and x - kind.length / 2 < wall.at * bay + wall_thickness / 2
     if is_in_the_way {
       every side in i..=i + 1 {
-        water.levels[side] - draft > wall.top and water.levels[side] + freeboard < wall.arch
+        water.levels[side] - kind.draft > wall.top
+          and water.levels[side] + kind.freeboard < wall.arch
       }
     }
   }
 }
 
+// Whether there's an inch to spare between a barrel and each of the first `count` in the list.
+pub spec fn has_room(barrel: Barrel, barrels: [Barrel], count: Int) -> Bool {
+  require 0 <= count <= barrels.size
+
+  every i in 0..count {
+    ahead = barrels[i]
+    if ahead.is_in_crypt() {
+      (ahead.x - barrel.x) * 2 > ahead.kind.length + barrel.kind.length
+    }
+  }
+}
+
 // Moves each barrel that's free an inch toward the door.
-pub fn drift(water: Water, edit barrels: List<Place>) {
+pub fn drift(water: Water, edit barrels: List<Barrel>) {
   proved require are_in_line(barrels)
   claim barrels.size == old barrels.size and are_in_line(barrels)
 
   // A barrel moves exactly when it has clearance and no other barrel is in its way.
-  claim every i, x in old barrels {
-    has_room = x < door_x and (i == 0 or barrels[i - 1] == door_x or x + length < barrels[i - 1])
-    barrels[i] == if has_room and has_clearance(water, x) { x + 1 } else { x }
+  claim every i, barrel in old barrels {
+    is_free = barrel.is_in_crypt() and has_room(barrel, barrels, i) and has_clearance(water, barrel)
+    barrels[i].kind == barrel.kind and barrels[i].x == if is_free { barrel.x + 1 } else { barrel.x }
   }
 
   for i in 0..barrels.size {
-    if motion(water, barrels, i) == :drifting { barrels[i] += 1 }
+    if motion(water, barrels, i) == :drifting { barrels[i].x += 1 }
   }
 }
 
 // Whether any part of a barrel is over any part of this wall.
-spec fn is_over(wall: Wall, x: Place) -> Bool {
-  (x - wall.at * bay).abs() * 2 < length + wall_thickness
+spec fn is_over(wall: Wall, barrel: Barrel) -> Bool {
+  (barrel.x - wall.at * bay).abs() * 2 < barrel.kind.length + wall_thickness
+}
+
+fn wall_under(water: Water, barrel: Barrel) -> Wall? {
+  water.crypt.walls.first_where(wall => (barrel.x - wall.x()).abs() < barrel.kind.reach())
 }
 
 // How far a barrel's underside is from the floor. One that's caught partway over a wall rests on
 // the wall if the water falls, and is held under by the arch if it rises.
-pub fn keel_height(water: Water, x: Place) -> Int {
+pub fn keel_height(water: Water, barrel: Barrel) -> Int {
   claim never panics
 
   // No barrel is ever inside the floor, a wall or an arch that it could fit under.
+  spec height = barrel.kind.draft + barrel.kind.freeboard
   claim result >= 0
   claim every wall in water.crypt.walls {
-    if is_over(wall, x) and wall.top + height <= wall.arch {
+    if is_over(wall, barrel) and wall.top + height <= wall.arch {
       wall.top <= result and result + height <= wall.arch
     }
   }
 
   // One that has clearance floats at its draft, and so does one in the open, unless it's aground.
-  spec afloat = water.levels[water.crypt.chamber_at(x)] - draft
-  claim if has_clearance(water, x) { result == afloat }
-  claim if not water.crypt.walls.any(wall => is_over(wall, x)) { result == max(afloat, 0) }
+  spec afloat = water.levels[water.crypt.chamber_at(barrel.x)] - barrel.kind.draft
+  claim if has_clearance(water, barrel) { result == afloat }
+  claim if not water.crypt.walls.any(wall => is_over(wall, barrel)) { result == max(afloat, 0) }
 
-  floating = level_at(water, x) - draft
-  wall =
-    water.crypt.walls.first_where(it => (x - it.x()).abs() < reach) else return max(floating, 0)
-  max(min(floating, wall.arch - height), wall.top)
+  floating = level_at(water, barrel.x) - barrel.kind.draft
+  wall = wall_under(water, barrel) else return max(floating, 0)
+  max(min(floating, wall.arch - barrel.kind.height()), wall.top)
 }

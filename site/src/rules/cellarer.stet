@@ -1,6 +1,6 @@
 // The cellarer is a simple player. He knows which wall needs attention, and he can play a whole
 // game, which shows that a crypt can be cleared.
-import ./barrels
+import ./barrels { Barrel, Kind }
 import ./game { Game, Level, ticks_per_second }
 
 // He moves his hand at most five times a second, so a person can do whatever he does.
@@ -24,17 +24,26 @@ pub fn Cellarer.play_tick(edit self, edit game: Game) {
 
 fn wants_water(game: Game) -> Bool {
   chamber = chamber_to_tend(game)
-  needed = game.water.crypt.walls.get(chamber).map(wall => barrels.lowest_level(wall))
-  game.water.levels[chamber] < (needed else (barrels.draft + 1)) + margin
+  game.water.levels[chamber] < level_needed(game, chamber) + margin
+}
+
+// This is the bottom of the band at a chamber's wall. In the last chamber, it floats every barrel.
+pub fn level_needed(game: Game, chamber: Int) -> Int {
+  if game.water.crypt.walls.get(chamber) is some(wall) {
+    return game.band_kind(wall).lowest_level(wall)
+  }
+
+  here = game.barrels.filter(it => it.is_in_crypt() and chamber_to_leave(game, it) == chamber)
+  (here.map(it => it.kind.draft).max() else Kind.plain.draft) + 1
 }
 
 // Picks the chamber whose barrels should leave it next. He stays with a wall while barrels are
 // getting over it, and otherwise goes back for the stragglers.
 pub fn chamber_to_tend(game: Game) -> Int {
   last_chamber = game.water.crypt.walls.size
-  chambers = game.barrels.map(x => chamber_to_leave(game, x))
+  chambers = game.barrels.map(it => chamber_to_leave(game, it))
   for barrel, chamber in reverse chambers {
-    is_clear = chamber < last_chamber and barrels.passage(game.water, chamber) == :clear
+    is_clear = chamber < last_chamber and game.passage(chamber) == :clear
     if is_clear and game.motion(barrel) == :drifting { return chamber }
   }
 
@@ -47,8 +56,8 @@ pub fn chamber_to_tend(game: Game) -> Int {
 }
 
 // A barrel hasn't left a chamber until all of it is past the wall.
-fn chamber_to_leave(game: Game, x: Int) -> Int {
-  game.water.crypt.walls.count(wall => wall.x() + barrels.reach <= x)
+fn chamber_to_leave(game: Game, barrel: Barrel) -> Int {
+  game.water.crypt.walls.count(wall => barrel.is_past(wall))
 }
 
 // Returns the game as it ended, or as it stood when he gave up.

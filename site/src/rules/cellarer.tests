@@ -4,10 +4,11 @@ import ./levels
 import ./nightly
 
 // The first wall, at 250, is clear from 123 to 183. The second, at 500, is clear from 53 to 83.
-fn flooded_to(level: Int, take places: List<barrels.Place>) -> Game {
+fn flooded_to(level: Int, places: [barrels.Place]) -> Game {
   walls: List<Wall> = [Wall { at: 5, top: 100, arch: 200 }, Wall { at: 10, top: 30, arch: 100 }]
   crypt = Crypt { walls, grates: [0, 1, 2] }
-  var game = Game(Level { name: "Test", hint: "", crypt, cistern: 9000, barrels: places })
+  var game =
+    Game(Level { name: "Test", hint: "", crypt, cistern: 9000, barrels: places.map(barrels.plain) })
   while game.water.levels[1] < level { game.tick(true) }
   game
 }
@@ -53,7 +54,7 @@ fn fingerprint(level: Level) -> Int {
   while not game.is_over() {
     monk.play_tick(edit game)
     mix(edit hash, [game.water.cistern, game.water.drain])
-    for x in game.barrels { mix(edit hash, [x]) }
+    for barrel in game.barrels { mix(edit hash, [barrel.x]) }
   }
 
   hash

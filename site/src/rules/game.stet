@@ -1,7 +1,7 @@
 // A game in one crypt. It advances in fixed ticks, and its only input is whether the sluice is
 // open.
-import ./barrels { Motion, Place, are_in_line }
-import ./crypt { Crypt, bays, brim, door_x }
+import ./barrels { Barrel, Kind, Motion, Passage, are_in_line, has_clearance, has_room }
+import ./crypt { Crypt, Wall, bays, brim, door_x }
 import ./water { Buckets, Water }
 
 pub const ticks_per_second = 60
@@ -10,12 +10,12 @@ pub const ticks_per_second = 60
 const sluice_rate = 8
 const grate_rate = 1
 
-pub data Level { name: Text, hint: Text, crypt: Crypt, cistern: Buckets, barrels: List<Place> }
+pub data Level { name: Text, hint: Text, crypt: Crypt, cistern: Buckets, barrels: List<Barrel> }
   where are_in_line(barrels)
 
 pub type Game {
   pub readonly water: Water,
-  pub readonly barrels: List<Place>,
+  pub readonly barrels: List<Barrel>,
   // Water moves a whole inch at a time, so the sluice and each grate run a little ahead of their
   // rates, and then wait. These say by how many buckets. They last between presses, or quick taps
   // would move more water than a steady hand.
@@ -41,16 +41,16 @@ pub fn Game.new(level: Level) -> Game {
   }
 }
 
-pub fn Game.delivered(self) -> Int { @barrels.count(x => x == door_x) }
+pub fn Game.delivered(self) -> Int { @barrels.count(it => it.is_delivered()) }
 
 pub fn Game.is_won(self) -> Bool {
-  claim result == @barrels.all(x => x == door_x)
+  claim result == @barrels.all(it => it.x == door_x)
 
   @delivered() == @barrels.size
 }
 
 pub fn Game.is_over(self) -> Bool {
-  claim result == not (@water.cistern > 0 and @barrels.any(x => x < door_x))
+  claim result == not (@water.cistern > 0 and @barrels.any(it => it.x < door_x))
 
   @is_won() or @water.cistern == 0
 }
@@ -59,6 +59,17 @@ pub fn Game.is_over(self) -> Bool {
 pub fn Game.motion(self, barrel: Int) -> Motion {
   motion = barrels.motion(@water, @barrels, barrel)
   if motion == :queued and @motion(barrel - 1) == :drifting { :drifting } else { motion }
+}
+
+pub fn Game.next_to_cross(self, wall: Wall) -> Barrel? {
+  @barrels.first_where(it => not it.is_past(wall))
+}
+
+// This is the kind of barrel that a wall's band and sign are for.
+pub fn Game.band_kind(self, wall: Wall) -> Kind { @next_to_cross(wall)?.kind else :plain }
+
+pub fn Game.passage(self, wall_index: Int) -> Passage {
+  barrels.passage(@water, wall_index, @band_kind(@water.crypt.walls[wall_index]))
 }
 
 pub fn Game.tick(edit self, is_sluice_open: Bool) {
@@ -117,17 +128,18 @@ pub fn Game.tick(edit self, is_sluice_open: Bool) {
     }
   }
 
-  // No barrel is lost, goes backward, jumps, or moves without clearance.
+  // No barrel is lost, changes its kind, goes backward, jumps, or moves without clearance.
   claim @barrels.size == old @barrels.size
-  claim every i, x in old @barrels {
-    @barrels[i] == x or (@barrels[i] == x + 1 and barrels.has_clearance(@water, x))
+  claim every i, barrel in old @barrels { @barrels[i].kind == barrel.kind }
+  claim every i, barrel in old @barrels {
+    @barrels[i].x == barrel.x or (@barrels[i].x == barrel.x + 1 and has_clearance(@water, barrel))
   }
 
   // Until the game is over, every barrel that has room and clearance does move.
-  claim every i, x in old @barrels {
-    has_room = i == 0 or @barrels[i - 1] == door_x or x + barrels.length < @barrels[i - 1]
-    is_free = x < door_x and has_room and barrels.has_clearance(@water, x)
-    if is_free and not old @is_over() { @barrels[i] == x + 1 }
+  claim every i, barrel in old @barrels {
+    is_free =
+      barrel.is_in_crypt() and has_room(barrel, @barrels, i) and has_clearance(@water, barrel)
+    if is_free and not old @is_over() { @barrels[i].x == barrel.x + 1 }
   }
 
   if @is_over() { return }

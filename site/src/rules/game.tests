@@ -1,4 +1,4 @@
-import ./crypt { Wall }
+import ./barrels { keg, plain, tun }
 
 // A barrel can cross the wall while the level is from 53 to `arch` - 17.
 fn one_wall(arch: crypt.Height, cistern: Buckets = 6000) -> Game {
@@ -7,7 +7,7 @@ fn one_wall(arch: crypt.Height, cistern: Buckets = 6000) -> Game {
     hint: "",
     crypt: Crypt { walls: [Wall { at: 10, top: 30, arch }], grates: [0, 1] },
     cistern,
-    barrels: [100, 40],
+    barrels: [100, 40].map(plain),
   })
 }
 
@@ -40,7 +40,7 @@ test "waiting in a dry crypt doesn't make it drain faster afterward" {
 test "the game is over when the cistern is empty, and then nothing moves" {
   var game = one_wall(100)
   run(edit game, 750, true)
-  expect game.is_over() and not game.is_won() and game.barrels == [462, 414]
+  expect game.is_over() and not game.is_won() and game.barrels == [plain(462), plain(414)]
   ended = game
   run(edit game, 3000, false)
   expect game == ended
@@ -56,12 +56,12 @@ test "the game is won when the last barrel reaches the door" {
 }
 
 test "a queue of any length is carried over a wall to the door" {
-  places: List<Place> = List.filled_by(each(1..=12), i => 560 - i * barrels.length)
+  queue = List.filled_by(each(1..=12), i => plain(560 - i * Kind.plain.length))
   crypt = Crypt { walls: [Wall { at: 12, top: 30, arch: 240 }], grates: [] }
-  var game = Game(Level { name: "Test", hint: "", crypt, cistern: 6000, barrels: places })
+  var game = Game(Level { name: "Test", hint: "", crypt, cistern: 6000, barrels: queue })
   run(edit game, 200, true)
   run(edit game, door_x, false)
-  expect game.delivered() == places.size
+  expect game.delivered() == queue.size
 }
 
 test "a game that's won stays as it ended, whether the sluice is open or shut" {
@@ -78,7 +78,7 @@ test "a game that's won stays as it ended, whether the sluice is open or shut" {
 fn three_chambers(take grates: List<Int>) -> Game {
   walls: List<Wall> = [Wall { at: 4, top: 10, arch: 40 }, Wall { at: 10, top: 30, arch: 60 }]
   crypt = Crypt { walls, grates }
-  Game(Level { name: "Test", hint: "", crypt, cistern: 6000, barrels: [100] })
+  Game(Level { name: "Test", hint: "", crypt, cistern: 6000, barrels: [plain(100)] })
 }
 
 fn left_after_draining(take grates: List<Int>) -> List<crypt.Height> {
@@ -102,4 +102,16 @@ test "each grate adds 60 buckets a second" {
   expect game.water.levels == [120, 120, 120]
   run(edit game, 11 * 30, false)
   expect game.water.levels == [75, 75, 75] and game.water.drain == 990
+}
+
+fn band_for(take cargo: List<Barrel>) -> Kind {
+  wall = Wall { at: 10, top: 30, arch: 115 }
+  crypt = Crypt { walls: [wall], grates: [] }
+  Game(Level { name: "Test", hint: "", crypt, cistern: 1, barrels: cargo }).band_kind(wall)
+}
+
+test "a band is for the foremost barrel that isn't wholly past its wall, or else a plain one" {
+  expect band_for([tun(545), keg(100)]) == :tun and band_for([tun(546), keg(100)]) == :keg
+  expect band_for([keg(529), tun(100)]) == :keg and band_for([keg(530), tun(100)]) == :tun
+  expect band_for([keg(700), tun(546)]) == :plain
 }

@@ -1,4 +1,5 @@
 // The abbey's crypts, from the easiest to the hardest.
+import ./barrels { plain }
 import ./crypt { Crypt, Wall }
 import ./game { Level }
 
@@ -8,7 +9,7 @@ pub const all: List<Level> = [
     hint: "Hold until the water reaches the green band, then tap to keep it there.",
     crypt: Crypt { walls: [Wall { at: 11, top: 60, arch: 170 }], grates: [0, 1] },
     cistern: 6000,
-    barrels: [430, 350, 270],
+    barrels: [430, 350, 270].map(plain),
   },
   Level {
     name: "The Low Arch",
@@ -18,7 +19,7 @@ pub const all: List<Level> = [
       grates: [0, 1, 2],
     },
     cistern: 6000,
-    barrels: [290, 225, 160, 95],
+    barrels: [290, 225, 160, 95].map(plain),
   },
   Level {
     name: "The Night Stair",
@@ -32,7 +33,7 @@ pub const all: List<Level> = [
       grates: [0, 1, 3],
     },
     cistern: 7000,
-    barrels: [250, 198, 146, 94, 42],
+    barrels: [250, 198, 146, 94, 42].map(plain),
   },
   Level {
     name: "The Dry Well",
@@ -46,7 +47,7 @@ pub const all: List<Level> = [
       grates: [0, 1, 2, 3],
     },
     cistern: 11_000,
-    barrels: [450, 395, 290, 225, 160, 95],
+    barrels: [450, 395, 290, 225, 160, 95].map(plain),
   },
   Level {
     name: "The Ossuary",
@@ -60,7 +61,7 @@ pub const all: List<Level> = [
       grates: [0, 1, 2, 3],
     },
     cistern: 9000,
-    barrels: [540, 350, 295, 240, 185, 130, 75],
+    barrels: [540, 350, 295, 240, 185, 130, 75].map(plain),
   },
   Level {
     name: "The Prior's Teeth",
@@ -75,7 +76,7 @@ pub const all: List<Level> = [
       grates: [0, 1, 2, 3, 4],
     },
     cistern: 16_000,
-    barrels: [640, 585, 440, 380, 190, 130, 70],
+    barrels: [640, 585, 440, 380, 190, 130, 70].map(plain),
   },
   Level {
     name: "The Needle's Eye",
@@ -90,7 +91,7 @@ pub const all: List<Level> = [
       grates: [0, 2, 3, 4],
     },
     cistern: 12_000,
-    barrels: [690, 490, 430, 370, 245, 190, 135, 80],
+    barrels: [690, 490, 430, 370, 245, 190, 135, 80].map(plain),
   },
   Level {
     name: "The Abbot's Vault",
@@ -106,6 +107,6 @@ pub const all: List<Level> = [
       grates: [0, 1, 2, 3, 4, 5],
     },
     cistern: 15_000,
-    barrels: [750, 690, 550, 495, 400, 345, 200, 148, 96, 44],
+    barrels: [750, 690, 550, 495, 400, 345, 200, 148, 96, 44].map(plain),
   },
 ]

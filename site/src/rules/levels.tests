@@ -1,4 +1,3 @@
-import ./barrels
 import ./cellarer
 import ./game { Game }
 
@@ -15,7 +14,7 @@ test "no crypt is cleared by just holding the sluice open" {
 
 test "every barrel starts on the floor, clear of the walls and the door" {
   game = Game(all[each(0..all.size)])
-  expect game.barrels.all(x => barrels.keel_height(game.water, x) == 0) and game.delivered() == 0
+  expect game.barrels.all(it => barrels.keel_height(game.water, it) == 0) and game.delivered() == 0
 }
 
 test "no arch stays drowned after a flood to the brim" {
@@ -26,7 +25,9 @@ test "no arch stays drowned after a flood to the brim" {
     for grate in game.water.crypt.grates { _ = water.sink(grate) }
   }
 
-  for wall in 0..water.crypt.walls.size { expect barrels.passage(water, wall) == :too_shallow }
+  for wall in 0..water.crypt.walls.size {
+    expect barrels.Kind.all.all(kind => barrels.passage(water, wall, kind) == :too_shallow)
+  }
 }
 
 test "no two crypts share a name, since records are kept by it" {

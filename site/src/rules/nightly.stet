@@ -1,7 +1,7 @@
 // Digs a new crypt for each date, which is the same for everyone.
 import random { Rng }
 import time { Date }
-import ./barrels { Place }
+import ./barrels { Place, plain }
 import ./cellarer
 import ./crypt { Crypt, Wall, bay, bays }
 import ./game { Level }
@@ -18,7 +18,7 @@ pub fn level_for(date: Date) -> Level {
     trial = Level {
       name: "The crypt for {date}",
       hint: "A new crypt is dug every night, and the cellarer has cleared this one. Can you?",
-      barrels: stock(crypt, edit rng),
+      barrels: stock(crypt, edit rng).map(plain),
       crypt,
       cistern: trial_cistern,
     }

@@ -6,7 +6,7 @@ fn check(date: Date) {
   expect cleared.delivered() == 8 and cleared.water.cistern * 7 > level.cistern
 
   var held = Game(level)
-  expect held.barrels.all(x => barrels.keel_height(held.water, x) == 0)
+  expect held.barrels.all(it => barrels.keel_height(held.water, it) == 0)
   while not held.is_over() { held.tick(true) }
   expect not held.is_won()
 }
@@ -28,5 +28,6 @@ test "a date always gets the same crypt" {
   level = level_for(day("2027-03-01"))
   expect level.crypt.walls.map(wall => (wall.at, wall.top, wall.arch))
     == [(5, 25, 83), (9, 106, 171), (14, 47, 112), (19, 130, 197)]
-  expect level.cistern == 14_900 and level.barrels == [850, 800, 400, 350, 300, 200, 100, 50]
+  expect level.cistern == 14_900
+  expect level.barrels == [850, 800, 400, 350, 300, 200, 100, 50].map(plain)
 }

@@ -8,7 +8,7 @@ Score is Json
 
 pub fn Score.new(game: Game) -> Score {
   claim never panics
-  claim result.delivered == game.barrels.count(x => x == door_x)
+  claim result.delivered == game.barrels.count(it => it.x == door_x)
   claim result.barrels == game.barrels.size and result.buckets_left == game.water.cistern
 
   Score {
