@@ -1,4 +1,5 @@
-// How barrels float and drift. A list of them starts with the one that's nearest the door.
+// How barrels float, drift and burst. A list of them starts with the one that began nearest the
+// door, and keeps those that have been delivered or have burst.
 import ./crypt { Wall, bay, door_x, wall_thickness }
 import ./water { Water }
 
@@ -20,15 +21,20 @@ pub fn Kind.highest_level(self, wall: Wall) -> Int { wall.arch - @freeboard - 1 
 
 pub type Place = Int where 0 <= it <= door_x
 
+// A keg's strain is the number of ticks for which it's been pinned.
+pub const bursting_strain = 120
+pub type Strain = Int where 0 <= it <= bursting_strain
+
 // `x` is the place of its middle.
-pub data Barrel { kind: Kind, x: Place }
+pub data Barrel { kind: Kind, x: Place, strain: Strain = 0 }
 
 pub fn plain(x: Place) -> Barrel { Barrel { kind: :plain, x } }
 pub fn tun(x: Place) -> Barrel { Barrel { kind: :tun, x } }
 pub fn keg(x: Place) -> Barrel { Barrel { kind: :keg, x } }
 
 pub fn Barrel.is_delivered(self) -> Bool { @x == door_x }
-pub fn Barrel.is_in_crypt(self) -> Bool { @x < door_x }
+pub fn Barrel.is_burst(self) -> Bool { @strain == bursting_strain }
+pub fn Barrel.is_in_crypt(self) -> Bool { not @is_delivered() and not @is_burst() }
 
 // Whether its next inch would take it onto, along or off this wall.
 pub fn Barrel.is_crossing(self, wall: Wall) -> Bool {
@@ -42,7 +48,7 @@ pub fn Barrel.front(self) -> Int { @x + @kind.length / 2 }
 pub fn Barrel.back(self) -> Int { @x - @kind.length / 2 }
 
 pub type Passage = too_shallow | clear | too_high
-pub type Motion = drifting | aground | queued | stopped(Passage) | delivered
+pub type Motion = drifting | aground | queued | stopped(Passage) | delivered | burst
 
 pub fn passage(water: Water, wall_index: Int, kind: Kind) -> Passage {
   wall = water.crypt.walls[wall_index]
@@ -54,22 +60,30 @@ pub fn passage(water: Water, wall_index: Int, kind: Kind) -> Passage {
 
 pub fn level_at(water: Water, x: Place) -> Int { water.levels[water.crypt.chamber_at(x)] }
 
-// No two barrels overlap, apart from those that have gone out of the door.
+// No barrel overlaps or has overtaken one that's still in the crypt.
 pub fn are_in_line(barrels: [Barrel]) -> Bool {
   every behind in 0..barrels.size {
     every ahead in 0..behind {
-      barrels[ahead].is_delivered() or barrels[behind].front() <= barrels[ahead].back()
+      not barrels[ahead].is_in_crypt() or barrels[behind].front() <= barrels[ahead].back()
     }
   }
+}
+
+// Returns the nearest barrel in front of this one that's still in the crypt.
+pub fn next_ahead(barrels: [Barrel], index: Int) -> Int? {
+  for ahead in reverse 0..index {
+    if barrels[ahead].is_in_crypt() { return ahead }
+  }
+
+  none
 }
 
 // Says what a barrel is doing, or what keeps it from moving.
 pub fn motion(water: Water, barrels: [Barrel], index: Int) -> Motion {
   barrel = barrels[index]
   if barrel.is_delivered() { return :delivered }
-  if index > 0
-      and barrels[index - 1].is_in_crypt()
-      and barrels[index - 1].back() <= barrel.front() {
+  if barrel.is_burst() { return :burst }
+  if next_ahead(barrels, index) is some(ahead) and barrels[ahead].back() <= barrel.front() {
     return :queued
   }
 
@@ -117,7 +131,9 @@ pub fn drift(water: Water, edit barrels: List<Barrel>) {
   // A barrel moves exactly when it has clearance and no other barrel is in its way.
   claim every i, barrel in old barrels {
     is_free = barrel.is_in_crypt() and has_room(barrel, barrels, i) and has_clearance(water, barrel)
-    barrels[i].kind == barrel.kind and barrels[i].x == if is_free { barrel.x + 1 } else { barrel.x }
+    barrels[i].kind == barrel.kind
+      and barrels[i].strain == barrel.strain
+      and barrels[i].x == if is_free { barrel.x + 1 } else { barrel.x }
   }
 
   for i in 0..barrels.size {
@@ -130,8 +146,8 @@ spec fn is_over(wall: Wall, barrel: Barrel) -> Bool {
   (barrel.x - wall.at * bay).abs() * 2 < barrel.kind.length + wall_thickness
 }
 
-fn wall_under(water: Water, barrel: Barrel) -> Wall? {
-  water.crypt.walls.first_where(wall => (barrel.x - wall.x()).abs() < barrel.kind.reach())
+fn wall_under(water: Water, barrel: Barrel) -> Int? {
+  water.crypt.walls.find_where(wall => (barrel.x - wall.x()).abs() < barrel.kind.reach())
 }
 
 // How far a barrel's underside is from the floor. One that's caught partway over a wall rests on
@@ -154,6 +170,39 @@ pub fn keel_height(water: Water, barrel: Barrel) -> Int {
   claim if not water.crypt.walls.any(wall => is_over(wall, barrel)) { result == max(afloat, 0) }
 
   floating = level_at(water, barrel.x) - barrel.kind.draft
-  wall = wall_under(water, barrel) else return max(floating, 0)
+  wall_index = wall_under(water, barrel) else return max(floating, 0)
+  wall = water.crypt.walls[wall_index]
   max(min(floating, wall.arch - barrel.kind.height()), wall.top)
+}
+
+// The rule in the owner's terms: a keg has some of itself over a wall, and no room to float under
+// that wall's arch.
+pub spec fn is_pinned(water: Water, barrel: Barrel) -> Bool {
+  top = water.levels[water.crypt.chamber_at(barrel.x)] + barrel.kind.freeboard
+  barrel.kind == :keg
+    and barrel.is_in_crypt()
+    and any wall in water.crypt.walls { is_over(wall, barrel) and top >= wall.arch }
+}
+
+// Returns the wall under whose arch this barrel is pinned.
+pub fn pinning_wall(water: Water, barrel: Barrel) -> Int? {
+  claim (result is not none) == is_pinned(water, barrel)
+
+  if barrel.kind != :keg or not barrel.is_in_crypt() { return none }
+  wall_index = try wall_under(water, barrel)
+  highest = barrel.kind.highest_level(water.crypt.walls[wall_index])
+  if level_at(water, barrel.x) > highest { wall_index } else { none }
+}
+
+pub fn strain_kegs(water: Water, edit barrels: List<Barrel>) {
+  claim barrels.size == old barrels.size
+  claim every i, barrel in old barrels {
+    barrels[i].kind == barrel.kind
+      and barrels[i].x == barrel.x
+      and barrels[i].strain == barrel.strain + if is_pinned(water, barrel) { 1 } else { 0 }
+  }
+
+  for i in 0..barrels.size {
+    if pinning_wall(water, barrels[i]) is not none { barrels[i].strain += 1 }
+  }
 }

@@ -71,3 +71,8 @@ test "a tun and a keg are each caught until their own length is past the wall" {
 test "mixed barrels queue end to end, and a keg waits behind a tun that it could have passed" {
   expect after_drifting(60, 300, [tun(190), keg(130), keg(90), plain(30)]) == [204, 156, 124, 84]
 }
+
+test "a barrel passes where a keg burst, and queues behind the one beyond it" {
+  wreck = Barrel { ..keg(130), strain: bursting_strain }
+  expect after_drifting(60, 300, [tun(190), wreck, plain(30)]) == [204, 130, 148]
+}

@@ -48,8 +48,9 @@ pub fn chamber_to_tend(game: Game) -> Int {
   }
 
   for barrel, chamber in reverse chambers {
-    is_first_in_chamber = barrel == 0 or chambers[barrel - 1] != chamber
-    if is_first_in_chamber and game.motion(barrel) != :queued { return chamber }
+    ahead = barrels.next_ahead(game.barrels, barrel)
+    is_first_in_chamber = ahead.map(it => chambers[it]) != chamber
+    if is_first_in_chamber and game.motion(barrel) is not :queued | :burst { return chamber }
   }
 
   last_chamber

@@ -1,7 +1,7 @@
 // A game in one crypt. It advances in fixed ticks, and its only input is whether the sluice is
 // open.
-import ./barrels { Barrel, Kind, Motion, Passage, are_in_line, has_clearance, has_room }
-import ./crypt { Crypt, Wall, bays, brim, door_x }
+import ./barrels { Barrel, Kind, Motion, Passage, are_in_line, has_clearance, has_room, is_pinned }
+import ./crypt { Crypt, Wall, bays, brim, door_x, wall_thickness }
 import ./water { Buckets, Water }
 
 pub const ticks_per_second = 60
@@ -11,7 +11,7 @@ const sluice_rate = 8
 const grate_rate = 1
 
 pub data Level { name: Text, hint: Text, crypt: Crypt, cistern: Buckets, barrels: List<Barrel> }
-  where are_in_line(barrels)
+  where are_in_line(barrels) and barrels.all(it => it.strain == 0)
 
 pub type Game {
   pub readonly water: Water,
@@ -23,6 +23,9 @@ pub type Game {
   grate_leads: List<Int>,
 }
   claim are_in_line(@barrels)
+  // Only a keg is ever harmed, and one that has burst is never counted as delivered.
+  claim every barrel in @barrels { barrel.kind == :keg or barrel.strain == 0 }
+  claim every barrel in @barrels { not (barrel.is_burst() and barrel.is_delivered()) }
   // Nothing gets as much as an inch of the whole floor ahead, or falls behind while there's water.
   claim @sluice_lead < bays and (@sluice_lead >= 0 or @water.cistern == 0)
   claim @grate_leads.size == @water.crypt.grates.size
@@ -43,6 +46,10 @@ pub fn Game.new(level: Level) -> Game {
 
 pub fn Game.delivered(self) -> Int { @barrels.count(it => it.is_delivered()) }
 
+pub fn Game.bursts(self) -> Int { @barrels.count(it => it.is_burst()) }
+
+pub fn Game.has_barrels_left(self) -> Bool { @barrels.any(it => it.is_in_crypt()) }
+
 pub fn Game.is_won(self) -> Bool {
   claim result == @barrels.all(it => it.x == door_x)
 
@@ -50,19 +57,33 @@ pub fn Game.is_won(self) -> Bool {
 }
 
 pub fn Game.is_over(self) -> Bool {
-  claim result == not (@water.cistern > 0 and @barrels.any(it => it.x < door_x))
+  claim result == not (@water.cistern > 0 and @barrels.any(it => it.x < door_x and it.strain < 120))
 
-  @is_won() or @water.cistern == 0
+  not @has_barrels_left() or @water.cistern == 0
 }
 
 // A barrel in a queue counts as drifting if the head of its queue is.
 pub fn Game.motion(self, barrel: Int) -> Motion {
   motion = barrels.motion(@water, @barrels, barrel)
-  if motion == :queued and @motion(barrel - 1) == :drifting { :drifting } else { motion }
+  if motion != :queued { return motion }
+  ahead = barrels.next_ahead(@barrels, barrel) else panic("a queue has no head")
+  if @motion(ahead) == :drifting { :drifting } else { :queued }
 }
 
 pub fn Game.next_to_cross(self, wall: Wall) -> Barrel? {
-  @barrels.first_where(it => not it.is_past(wall))
+  // Of the barrels in the crypt that aren't wholly past the wall, it's the nearest to the door.
+  spec far_face = wall.x() + wall_thickness / 2
+  claim if result is some(next) {
+    @barrels.has(next) and next.is_in_crypt() and next.back() < far_face
+  }
+
+  claim every barrel in @barrels {
+    if barrel.is_in_crypt() and barrel.back() < far_face {
+      result is some(next) and next.x >= barrel.x
+    }
+  }
+
+  @barrels.first_where(it => it.is_in_crypt() and not it.is_past(wall))
 }
 
 // This is the kind of barrel that a wall's band and sign are for.
@@ -77,8 +98,8 @@ pub fn Game.tick(edit self, is_sluice_open: Bool) {
   claim terminates
   claim @water.total == old @water.total and @water.crypt == old @water.crypt
 
-  // Nothing more is delivered once the cistern is empty, and a win keeps the water that it had.
-  claim if old @water.cistern == 0 or old @is_won() { identical(self, old self) }
+  // Nothing happens once the cistern is empty, and a game with no barrels left keeps its water.
+  claim if old @is_over() { identical(self, old self) }
 
   // Only holding the sluice open spends water, and none ever comes back.
   claim @water.cistern <= old @water.cistern
@@ -142,6 +163,32 @@ pub fn Game.tick(edit self, is_sluice_open: Bool) {
     if is_free and not old @is_over() { @barrels[i].x == barrel.x + 1 }
   }
 
+  // Strain never heals, and grows by one in just the ticks that end with that keg pinned.
+  claim every i, barrel in old @barrels {
+    ends_pinned = not old @is_over() and is_pinned(@water, Barrel { ..barrel, x: @barrels[i].x })
+    @barrels[i].strain == barrel.strain + if ends_pinned { 1 } else { 0 }
+  }
+
+  // Only a keg bursts, and at exactly its 120th such tick.
+  claim every barrel in @barrels {
+    barrel.is_burst() == (barrel.kind == :keg and barrel.strain == 120)
+  }
+
+  // No keg is harmed in the open, or while it waits against the face of a wall.
+  claim every i, barrel in @barrels {
+    is_off_the_walls = every wall in @water.crypt.walls {
+      barrel.front() <= wall.x() - wall_thickness / 2
+        or barrel.back() >= wall.x() + wall_thickness / 2
+    }
+
+    if is_off_the_walls { barrel.strain == (old @barrels)[i].strain }
+  }
+
+  // A barrel that's been delivered, or has burst, stays just as it is.
+  claim every i, barrel in old @barrels {
+    if barrel.is_delivered() or barrel.is_burst() { @barrels[i] == barrel }
+  }
+
   if @is_over() { return }
   if is_sluice_open {
     flood(edit @water, edit @sluice_lead)
@@ -150,6 +197,7 @@ pub fn Game.tick(edit self, is_sluice_open: Bool) {
   }
 
   barrels.drift(@water, edit @barrels)
+  barrels.strain_kegs(@water, edit @barrels)
 }
 
 spec fn are_grates_wet(water: Water) -> Bool {

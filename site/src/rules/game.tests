@@ -115,3 +115,45 @@ test "a band is for the foremost barrel that isn't wholly past its wall, or else
   expect band_for([keg(529), tun(100)]) == :keg and band_for([keg(530), tun(100)]) == :tun
   expect band_for([keg(700), tun(546)]) == :plain
 }
+
+// The wall is at 500, and is too high for a keg from 86. The water is let in with no ticks, so that
+// the barrels are still where they were put.
+fn flooded_to(level: Int, take cargo: List<Barrel>) -> Game {
+  crypt = Crypt { walls: [Wall { at: 10, top: 30, arch: 100 }], grates: [] }
+  var game = Game(Level { name: "Test", hint: "", crypt, cistern: 6000, barrels: cargo })
+  while game.water.levels[0] < level { _ = game.water.pour() }
+  game
+}
+
+fn strain_after(ticks: Int, level: Int, barrel: Barrel) -> Int {
+  var game = flooded_to(level, [barrel])
+  run(edit game, ticks, false)
+  game.barrels[0].strain
+}
+
+test "a keg is strained only while some of it is over a wall, in water that's too high for it" {
+  expect [470, 471, 529, 530].map(x => strain_after(50, 86, keg(x))) == [0, 50, 50, 0]
+  expect [40, 85, 86].map(level => strain_after(50, level, keg(500))) == [0, 0, 50]
+  expect [plain(500), tun(500)].map(barrel => strain_after(500, 200, barrel)) == [0, 0]
+}
+
+test "the last keg bursts at its 120th pinned tick, which ends the game for good" {
+  var game = flooded_to(86, [keg(500)])
+  run(edit game, 119, false)
+  expect game.bursts() == 0 and not game.is_over()
+  game.tick(false)
+  expect game.bursts() == 1 and game.is_over() and not game.is_won()
+  expect game.water.levels == [86, 86] and game.water.drain == 0
+  ended = game
+  run(edit game, 60, each(true, false))
+  expect game == ended
+}
+
+test "two kegs can burst under one arch at once, and then block nothing and have no band" {
+  var game = flooded_to(86, [keg(520), keg(480), tun(400)])
+  wall = game.water.crypt.walls[0]
+  run(edit game, 119, false)
+  expect game.barrels[2].x == 432 and game.band_kind(wall) == :keg
+  run(edit game, 60, false)
+  expect game.bursts() == 2 and game.barrels[2].x == 454 and game.band_kind(wall) == :tun
+}
