@@ -151,7 +151,7 @@ test "a player with stars in every crypt starts in the first" {
   tab = open_game()
   tab.store(:local, "records", json.encode(records))
   tab.reload()
-  expect tab.count(css("nav .earned")) == 24 and tab.texts(css("hgroup p")) == ["The Undercroft"]
+  expect tab.count(css("nav .earned")) == 27 and tab.texts(css("hgroup p")) == ["The Undercroft"]
 }
 
 test "games in two tabs at once keep both of their records" {
@@ -218,11 +218,20 @@ test "Enter moves on from the verdict, and doesn't open the next crypt's sluice"
   expect tab.is_visible("Float the cider to the door")
 }
 
-test "the last of the abbey's crypts leads to tonight's" {
+test "the eighth crypt leads to The Cooperage" {
   set_time_limit(120s)
   tab = open_game()
   tab.click("The Abbot's Vault, 0 stars")
   hold_for(tab, 34s)
+  tab.click("Next crypt")
+  expect tab.texts(css("hgroup p")) == ["The Cooperage"]
+}
+
+test "the last of the abbey's crypts leads to tonight's" {
+  set_time_limit(120s)
+  tab = open_game()
+  tab.click("The Cooperage, 0 stars")
+  hold_for(tab, 13s)
   tab.click("Next crypt")
   expect tab.texts(css("hgroup p")) == ["The crypt for 2027-03-01"]
 }

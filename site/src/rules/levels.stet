@@ -1,5 +1,6 @@
-// The abbey's crypts, from the easiest to the hardest.
-import ./barrels { plain }
+// The abbey's crypts: eight with plain barrels, and then four with mixed cargo. Each lot goes from
+// the easiest to the hardest.
+import ./barrels { keg, plain, tun }
 import ./crypt { Crypt, Wall }
 import ./game { Level }
 
@@ -108,5 +109,15 @@ pub const all: List<Level> = [
     },
     cistern: 15_000,
     barrels: [750, 690, 550, 495, 400, 345, 200, 148, 96, 44].map(plain),
+  },
+  Level {
+    name: "The Cooperage",
+    hint: "Dark tuns need deep water. Pale kegs burst if you pin them under an arch.",
+    crypt: Crypt {
+      walls: [Wall { at: 10, top: 30, arch: 115 }, Wall { at: 16, top: 95, arch: 180 }],
+      grates: [0, 1, 2],
+    },
+    cistern: 5000,
+    barrels: [tun(640), keg(400), keg(240), tun(130), plain(40)],
   },
 ]

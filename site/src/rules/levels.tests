@@ -18,7 +18,8 @@ test "every barrel starts on the floor, clear of the walls and the door" {
 }
 
 test "no arch stays drowned after a flood to the brim" {
-  var game = Game(all[each(0..all.size)])
+  // The Cooperage's own cistern is too small to get there.
+  var game = Game(Level { ..all[each(0..all.size)], cistern: 6000 })
   while game.water.levels[0] < crypt.brim { game.tick(true) }
   var water = copy game.water
   for _ in 0..crypt.brim {
@@ -31,5 +32,83 @@ test "no arch stays drowned after a flood to the brim" {
 }
 
 test "no two crypts share a name, since records are kept by it" {
-  expect Set.of(all.map(level => level.name)).size == 8 and all.size == 8
+  expect Set.of(all.map(level => level.name)).size == 9 and all.size == 9
+}
+
+const cooperage = all[8]
+
+// Holds and waits in turn, for these numbers of seconds.
+fn in_cooperage(seconds: [Int]) -> Game {
+  var game = Game(cooperage)
+  for turn, length in seconds {
+    for _ in 0..length * 60 { game.tick(turn % 2 == 0) }
+  }
+
+  game
+}
+
+fn figures(game: Game) -> List<Int> {
+  [game.water.cistern, game.water.in_crypt(), game.water.drain]
+}
+
+fn places(game: Game) -> List<Int> { game.barrels.map(it => Int(it.x)) }
+
+fn strains(game: Game) -> List<Int> { game.barrels.map(it => Int(it.strain)) }
+
+fn band(game: Game, wall_index: Int) -> (Int, Int) {
+  wall = game.water.crypt.walls[wall_index]
+  kind = game.band_kind(wall)
+  (kind.lowest_level(wall), kind.highest_level(wall))
+}
+
+// Returns how many ticks that took.
+fn run_until(edit game: Game, is_sluice_open: Bool, is_done: fn(Game) -> Bool) -> Int {
+  for ticks in 0..10_000 {
+    if is_done(game) { return ticks }
+    game.tick(is_sluice_open)
+  }
+
+  panic("that never happened")
+}
+
+test "a shallow flood in The Cooperage floats everything but the tuns" {
+  start = in_cooperage([])
+  expect band(start, 0) == (43, 100) and band(start, 1) == (130, 159)
+  game = in_cooperage([1, 10])
+  expect figures(game) == [4520, 0, 480] and places(game) == [640, 470, 438, 130, 74]
+}
+
+test "a keg that's freed keeps its strain, and leaves the band to the tun behind it" {
+  pinned = in_cooperage([5])
+  expect pinned.barrels[2].x == 500 and strains(pinned) == [0, 0, 25, 0, 0]
+  freed = in_cooperage([5, 2])
+  expect strains(freed) == [0, 0, 91, 0, 0] and band(freed, 0) == (65, 94)
+  expect figures(freed) == [2580, 2046, 374] and places(freed) == [754, 706, 554, 464, 408]
+}
+
+test "holding throughout The Cooperage bursts a keg under each arch" {
+  var game = Game(cooperage)
+  expect run_until(edit game, true, it => it.barrels[2].strain > 0) == 276
+  expect run_until(edit game, true, it => it.barrels[2].is_burst()) == 395 - 276
+  expect run_until(edit game, true, it => it.barrels[1].is_burst()) == 573 - 395
+  expect game.barrels[1].is_crossing(cooperage.crypt.walls[1])
+  expect run_until(edit game, true, it => it.is_over()) == 625 - 573
+  expect figures(game) == [0, 4994, 6] and game.delivered() == 0
+}
+
+test "strain from two arches adds up to a burst" {
+  var game = in_cooperage([5, 4, 4, 1])
+  expect game.barrels[2].strain == 91
+  for _ in 0..60 { game.tick(true) }
+  _ = run_until(edit game, false, it => it.is_over())
+  expect game.barrels[2].is_burst() and game.barrels[2].is_crossing(cooperage.crypt.walls[1])
+  expect game.delivered() == 4 and game.water.cistern == 180
+}
+
+test "a keg can burst after the sluice is shut, and the barrels behind it go on" {
+  var let_go = in_cooperage([6])
+  expect run_until(edit let_go, false, it => it.barrels[2].is_burst()) == 395 - 6 * 60
+  var game = in_cooperage([6, 6, 3])
+  expect run_until(edit game, false, it => it.is_over()) == 1266 - 15 * 60
+  expect figures(game) == [664, 2134, 2202] and game.delivered() == 4
 }
