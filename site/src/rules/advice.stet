@@ -1,4 +1,5 @@
 // Says in words what the barrels are waiting for.
+import ./barrels { Barrel, is_pinned, pinning_wall }
 import ./cellarer
 import ./game { Game }
 
@@ -11,7 +12,26 @@ table ordinal(wall: Int) -> Str {
   else => "next"
 }
 
+fn keg_in_most_danger(game: Game) -> Barrel? {
+  // It's the pinned keg with the most strain, and then the one that's nearest the door.
+  claim if result is some(keg) { game.barrels.has(keg) and is_pinned(game.water, keg) }
+  claim every other in game.barrels {
+    if is_pinned(game.water, other) {
+      result is some(keg)
+        and keg.strain >= other.strain
+        and (keg.strain > other.strain or keg.x >= other.x)
+    }
+  }
+
+  pinned = game.barrels.filter(it => pinning_wall(game.water, it) is not none)
+  pinned.max_by(it => (it.strain, it.x))
+}
+
 pub fn advise(game: Game) -> Text {
+  if keg_in_most_danger(game) is some(keg) and pinning_wall(game.water, keg) is some(wall) {
+    return "A keg is cracking under the {ordinal(wall)} arch. Let go!"
+  }
+
   chamber = cellarer.chamber_to_tend(game)
   if chamber == game.water.crypt.walls.size {
     if game.water.levels[chamber] >= cellarer.level_needed(game, chamber) {

@@ -1,5 +1,5 @@
 import ./barrels { keg, plain, tun }
-import ./crypt
+import ./crypt { Crypt, Wall }
 import ./game { Level }
 import ./levels
 
@@ -57,4 +57,33 @@ test "the advice is for the next barrel to cross, and not for the one behind it"
   expect run(edit keg_first, 4, true)
     == "The first wall is clear. Keep the water in its green band."
   expect run(edit tun_first, 4, true) == "Too shallow for the first wall. Hold to raise the water."
+}
+
+// Each of these kegs lies on a wall. The first wall's arch is at 100.
+fn two_kegs(second_arch: crypt.Height) -> Game {
+  walls: List<Wall> = [
+    Wall { at: 5, top: 72, arch: 100 },
+    Wall { at: 10, top: 72, arch: second_arch },
+  ]
+  Game(Level {
+    ..levels.all[0],
+    crypt: Crypt { walls, grates: [0] },
+    barrels: [keg(475), keg(225)],
+  })
+}
+
+test "the warning is for the most strained keg, and then for the one nearest the door" {
+  for (second_arch, name) in [(99, "second"), (100, "second"), (101, "first")] {
+    var game = two_kegs(second_arch)
+    expect run(edit game, 5, true) == "A keg is cracking under the {name} arch. Let go!"
+    expect game.barrels.all(it => it.strain > 0)
+  }
+}
+
+test "the warning stops when the keg is free, or has burst" {
+  var game = Game(levels.all[8])
+  expect run(edit game, 5, true) == "A keg is cracking under the first arch. Let go!"
+  var held = copy game
+  expect run(edit game, 2, false) == "The first wall is clear. Keep the water in its green band."
+  expect run(edit held, 2, true) == "The second wall is clear. Keep the water in its green band."
 }
