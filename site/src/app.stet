@@ -19,7 +19,7 @@ live caption: Text = match session.phase {
   :playing => advise(session.game)
   :paused if session.is_watching => "The cellarer is resting. Hold to start a game of your own."
   :paused => "Paused. Hold to carry on."
-  :ending | :over => verdict.summary(Score(session.game))
+  :ending | :over => verdict.summary(Score(session.game), session.game.bursts())
 }
 
 view Page() {

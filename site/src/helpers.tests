@@ -36,3 +36,16 @@ pub fn clear_first_crypt(tab: BrowserTab) {
   hold_for(tab, 6s)
   wait(11s)
 }
+
+pub fn open_cooperage() -> BrowserTab {
+  tab = open_game()
+  tab.click("The Cooperage, 0 stars")
+  tab
+}
+
+// Holds and waits in turn, for these lengths of time.
+pub fn play(tab: BrowserTab, turns: [Duration]) {
+  for turn, time in turns {
+    if turn % 2 == 0 { hold_for(tab, time) } else { wait(time) }
+  }
+}

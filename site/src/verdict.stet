@@ -2,6 +2,7 @@
 import widgets/dialog
 import ./commands
 import ./picker { Stars }
+import ./rules/game { Game }
 import ./rules/scores { Score }
 import ./session
 import ./sound
@@ -20,11 +21,13 @@ fn title(score: Score) -> Str {
   }
 }
 
-pub fn summary(score: Score) -> Text {
-  if score.delivered < score.barrels {
-    return "The cistern ran dry with {score.delivered} of {score.barrels} barrels delivered."
+pub fn summary(score: Score, bursts: Int) -> Text {
+  count = "{score.delivered} of {score.barrels}"
+  if score.delivered + bursts < score.barrels {
+    return "The cistern ran dry with {count} barrels delivered."
   }
 
+  if bursts > 0 { return "No barrels are left, and {count} reached the door." }
   "All {score.barrels} barrels are delivered, with {spare(score)}."
 }
 
@@ -35,7 +38,8 @@ fn spare(score: Score) -> Text {
 
 pub fn in_brief(score: Score) -> Text {
   count = "{score.delivered} of {score.barrels}"
-  if score.delivered < score.barrels { count } else { "{count}, {spare(score)}" }
+  if score.delivered < score.barrels and score.buckets_left == 0 { return count }
+  "{count}, {spare(score)}"
 }
 
 pub view Verdict() {
@@ -53,9 +57,9 @@ pub view Verdict() {
       }
     >
       if session.is_watching {
-        <CellarersGame score={Score(session.game)}/>
+        <CellarersGame game={session.game}/>
       } else {
-        <PlayersGame score={Score(session.game)}/>
+        <PlayersGame game={session.game}/>
       }
     </dialog.Dialog>
   }
@@ -77,12 +81,20 @@ fn move_on(stars: Int) {
   }
 }
 
-view PlayersGame(score: Score) {
+view Account(game: Game) {
+  bursts = game.bursts()
+
+  <p>{summary(Score(game), bursts)}</p>
+  if bursts > 0 { <p>"{bursts.with_noun("keg", "kegs")} burst."</p> }
+}
+
+view PlayersGame(game: Game) {
+  score = Score(game)
   stars = score.stars()
 
   <Stars count={stars}/>
   <Heading on.enter={move_on(stars)}>{title(score)}</Heading>
-  <p>{summary(score)}</p>
+  <Account game={game}/>
   if session.has_beaten_record { <p class="record">"That's a new best."</p> }
   <div class="row">
     if stars < 3 {
@@ -97,8 +109,8 @@ view PlayersGame(score: Score) {
   </div>
 }
 
-view CellarersGame(score: Score) {
+view CellarersGame(game: Game) {
   <Heading on.enter={session.restart()}>"That's how the cellarer does it"</Heading>
-  <p>{summary(score)}</p>
+  <Account game={game}/>
   <div class="row"><button class="primary" on.click={session.restart()}>"Your turn"</button></div>
 }

@@ -1,12 +1,20 @@
 import json
 import test_tabs { becomes_true, css, role, wait }
-import ./helpers { buckets, clear_first_crypt, hold_for, is_flooding, open_game }
+import ./helpers {
+  buckets, clear_first_crypt, hold_for, is_flooding, open_cooperage, open_game, play,
+}
 import ./rules/levels
 
 with test_tabs
 
-expect summary(Score { delivered: 4, barrels: 4, buckets_left: 1 })
+expect summary(Score { delivered: 4, barrels: 4, buckets_left: 1 }, 0)
   == "All 4 barrels are delivered, with 1 bucket to spare."
+
+test in_brief {
+  Score { delivered: 4, barrels: 5, buckets_left: 0 } => "4 of 5"
+  Score { delivered: 4, barrels: 5, buckets_left: 1 } => "4 of 5, 1 bucket to spare"
+  Score { delivered: 5, barrels: 5, buckets_left: 0 } => "5 of 5, 0 buckets to spare"
+}
 
 test "clearing a crypt earns three stars, and leads to the next" {
   tab = open_game()
@@ -274,4 +282,46 @@ test "one barrel of six is a sip for the cellarer, and none is a dry supper" {
   hold_for(tab, 25s)
   expect tab.texts(css("dialog p")) == ["The cistern ran dry with 0 of 6 barrels delivered."]
   expect tab.texts(css("dialog h2")) == ["A dry supper"]
+}
+
+test "a keg that's cracked, and let go in time, counts in full" {
+  set_time_limit(120s)
+  tab = open_cooperage()
+  hold_for(tab, 5s)
+  expect tab.is_visible("A keg is cracking under the first arch. Let go!")
+  wait(2s)
+  expect buckets(tab) == [2580, 2046, 374, 5000]
+  wait(2s)
+  play(tab, [4s, 9s])
+  expect tab.texts(css("dialog p")) == ["All 5 barrels are delivered, with 664 buckets to spare."]
+  expect tab.count(css("dialog .earned")) == 3
+}
+
+test "the verdict counts the kegs that burst before the cistern ran dry" {
+  tab = open_cooperage()
+  hold_for(tab, 13s)
+  expect tab.texts(css("dialog h2, dialog p"))
+    == ["A dry supper", "The cistern ran dry with 0 of 5 barrels delivered.", "2 kegs burst."]
+  expect buckets(tab) == [0, 4994, 6, 5000] and tab.is_visible("Best: 0 of 5")
+}
+
+test "a game that loses a keg ends with the last barrel, and its spare water counts in the record" {
+  set_time_limit(120s)
+  tab = open_cooperage()
+  play(tab, [5s, 4s, 4s, 1s, 1s, 10s])
+  said: List<Text> = [
+    "A merry refectory",
+    "No barrels are left, and 4 of 5 reached the door.",
+    "1 keg burst.",
+  ]
+  expect tab.texts(css("dialog h2, dialog p")) == said and tab.count(css("dialog .earned")) == 2
+  expect tab.texts(css(".caption")) == [said[1]]
+  expect tab.is_visible("Best: 4 of 5, 180 buckets to spare")
+
+  tab.press("r")
+  play(tab, [6s, 6s, 3s, 8s])
+  expect tab.texts(css("dialog h2, dialog p")) == said + ["That's a new best."]
+  tab.reload()
+  tab.click("The Cooperage, 2 stars")
+  expect tab.is_visible("Best: 4 of 5, 664 buckets to spare")
 }
