@@ -11,6 +11,9 @@
 
   /* This is the height of everything above and below the picture. */
   --surround: 200px;
+
+  /* This is how much more the crypts' buttons need when they take two rows. */
+  --second-row: 0px;
 }
 
 body {
@@ -34,11 +37,12 @@ main {
 
 main > header {
   display: flex;
-  flex-wrap: wrap;
   align-items: center;
   justify-content: space-between;
   gap: 10px 12px;
 }
+
+hgroup { flex-shrink: 0; }
 
 hgroup p {
   margin: 0;
@@ -205,16 +209,19 @@ dialog.help { width: 34rem; }
   button.big { width: 11rem; }
 }
 
+@media (max-width: 460px) { main { --second-row: 24px; } }
+@media (max-width: 760px) and (orientation: landscape) { main { --second-row: 8px; } }
+
 /* On a phone that's upright, the button goes at the bottom, under the thumb. */
 @media (max-width: 860px) and (orientation: portrait) {
   main { gap: 16px; --upright-surround: 490px; }
   main > .handle {
-    width: clamp(240px, (100dvh - var(--upright-surround)) * 1200 / 620, 100%);
+    width: clamp(240px, (100dvh - var(--upright-surround) - var(--second-row)) * 1200 / 620, 100%);
     margin-inline: auto;
   }
 
   h1 { font-size: 1.2rem; }
-  main > header { column-gap: 0; }
+  main > header { flex-wrap: wrap; column-gap: 0; }
   main > header nav { order: 1; width: 100%; }
   main > footer { grid-template-columns: minmax(0, 1fr); }
   main > footer > :is(.handle, .big) { order: 1; }
@@ -226,7 +233,8 @@ dialog.help { width: 34rem; }
 }
 
 /* If it's short too, everything closes up to leave room for the picture. */
-@media (max-height: 660px) and (orientation: portrait) {
+@media (max-height: 660px) and (orientation: portrait),
+  (max-height: 684px) and (max-width: 460px) and (orientation: portrait) {
   main { gap: 6px; --upright-surround: 340px; }
   h1 { font-size: 0.95rem; }
   hgroup p, .caption { font-size: 0.85rem; }
@@ -239,7 +247,7 @@ dialog.help { width: 34rem; }
 /* In a low window, such as a phone on its side, the controls go beside the picture. */
 @media (max-height: 640px) and (orientation: landscape) {
   main {
-    grid-template-columns: minmax(0, calc((100dvh - 92px) * 1200 / 620)) 204px;
+    grid-template-columns: minmax(0, calc((100dvh - 92px - var(--second-row)) * 1200 / 620)) 204px;
     justify-content: center;
     gap: 4px 10px;
     width: calc(100% - 16px);
@@ -248,8 +256,7 @@ dialog.help { width: 34rem; }
 
   h1 { font-size: 1.05rem; }
   hgroup p, .caption { font-size: 0.85rem; }
-  main > header { flex-wrap: nowrap; white-space: nowrap; }
-  main > header nav { min-width: 0; }
+  main > header { white-space: nowrap; }
   main > header, .caption { grid-column: 1 / -1; }
   main > footer { grid-area: 2 / 2; grid-template-columns: minmax(0, 1fr); --figure-size: 0.85rem; }
   main > footer > :is(.handle, .big) { order: 1; }

@@ -1,5 +1,6 @@
 import test_tabs { becomes_true, css, open_blank_tab, wait }
 import ./helpers { buckets, hold_for, is_flooding, open_game }
+import ./rules/levels
 
 with test_tabs
 
@@ -210,6 +211,34 @@ test "the picture, the figures and the button fit in windows of every shape" {
   }
 
   expect misfits.is_empty()
+}
+
+test "every crypt can be chosen at 320 by 480, and its hint leaves room for the button" {
+  set_time_limit(120s)
+  tab = open_game()
+  tab.resize(320, 480)
+  for level in levels.all {
+    tab.click("{level.name}, 0 stars")
+    expect tab.texts(css("hgroup p, .caption")) == [level.name, level.hint]
+    expect tab.bounding_box(css("main")).height <= 480.0
+  }
+
+  tab.click("Tonight's crypt, 0 stars")
+  expect tab.texts(css("hgroup p")) == ["The crypt for 2027-03-01"]
+}
+
+test "each crypt's button is in the window, apart from the others and large enough for a finger" {
+  set_time_limit(120s)
+  tab = open_game()
+  for (width, height) in [(320, 480), (465, 800), (568, 320), (667, 375), (765, 390), (870, 700)] {
+    tab.resize(width, height)
+    boxes = tab.bounding_boxes(css("header button"))
+    for box in boxes {
+      expect box.x >= 0.0 and box.x + box.width <= F64(width)
+      expect box.y >= 0.0 and box.y + box.height <= F64(height)
+      expect box.width >= 24.0 and box.height >= 24.0 and boxes.count(it => it.overlaps(box)) == 1
+    }
+  }
 }
 
 test "random clicks, keys and reloads leave the buckets adding up" {

@@ -1,6 +1,7 @@
 nav {
   display: flex;
   gap: 4px;
+  min-width: 0;
 }
 
 /* Each crypt's button is shaped like an arch. */
@@ -46,4 +47,14 @@ button :global(svg) {
   width: 1em;
   height: 1em;
   margin: 0;
+}
+
+/* Where one row would be too fine for a finger, there are two. style.css leaves room for them. */
+@media (max-width: 460px), (max-width: 760px) and (orientation: landscape) {
+  nav { display: grid; grid-template-columns: repeat(7, minmax(0, 1fr)); gap: 2px 4px; flex-grow: 1; }
+  button { width: auto; height: 34px; min-height: 0; gap: 0; padding: 2px 0 0; font-size: 0.9rem; }
+}
+
+@media (max-width: 760px) and (orientation: landscape) {
+  button { height: 26px; font-size: 0.8rem; --star-size: 8px; }
 }
