@@ -159,7 +159,7 @@ test "a player with stars in every crypt starts in the first" {
   tab = open_game()
   tab.store(:local, "records", json.encode(records))
   tab.reload()
-  expect tab.count(css("nav .earned")) == 27 and tab.texts(css("hgroup p")) == ["The Undercroft"]
+  expect tab.count(css("nav .earned")) == 36 and tab.texts(css("hgroup p")) == ["The Undercroft"]
 }
 
 test "games in two tabs at once keep both of their records" {
@@ -238,8 +238,8 @@ test "the eighth crypt leads to The Cooperage" {
 test "the last of the abbey's crypts leads to tonight's" {
   set_time_limit(120s)
   tab = open_game()
-  tab.click("The Cooperage, 0 stars")
-  hold_for(tab, 13s)
+  tab.click("The Bishop's Tithe, 0 stars")
+  hold_for(tab, 38s)
   tab.click("Next crypt")
   expect tab.texts(css("hgroup p")) == ["The crypt for 2027-03-01"]
 }
@@ -295,6 +295,8 @@ test "a keg that's cracked, and let go in time, counts in full" {
   play(tab, [4s, 9s])
   expect tab.texts(css("dialog p")) == ["All 5 barrels are delivered, with 664 buckets to spare."]
   expect tab.count(css("dialog .earned")) == 3
+  tab.click("Next crypt")
+  expect tab.texts(css("hgroup p")) == ["The Cider Press"]
 }
 
 test "the verdict counts the kegs that burst before the cistern ran dry" {

@@ -23,8 +23,32 @@ pub fn Cellarer.play_tick(edit self, edit game: Game) {
 }
 
 fn wants_water(game: Game) -> Bool {
-  chamber = chamber_to_tend(game)
+  if not game.barrels.any(it => it.kind == :keg) { return is_low(game, chamber_to_tend(game)) }
+
+  // With kegs to think of, he works from the front, so that no queue backs up under an arch.
+  is_low(game, foremost_chamber(game)) and not would_crack_a_keg(game)
+}
+
+fn is_low(game: Game, chamber: Int) -> Bool {
   game.water.levels[chamber] < level_needed(game, chamber) + margin
+}
+
+// Whether holding until his next move would pin one.
+fn would_crack_a_keg(game: Game) -> Bool {
+  var flooded = copy game
+  for _ in 0..reaction_ticks { flooded.tick(true) }
+  flooded.barrels.sum(it => Int(it.strain)) > game.barrels.sum(it => Int(it.strain))
+}
+
+// This is the chamber of the foremost barrel that has a wall to cross, or else the last chamber.
+fn foremost_chamber(game: Game) -> Int {
+  last_chamber = game.water.crypt.walls.size
+  for i, barrel in game.barrels {
+    chamber = chamber_to_leave(game, barrel)
+    if chamber < last_chamber and game.motion(i) is not :queued | :burst { return chamber }
+  }
+
+  last_chamber
 }
 
 // This is the bottom of the band at a chamber's wall. In the last chamber, it floats every barrel.
@@ -37,8 +61,8 @@ pub fn level_needed(game: Game, chamber: Int) -> Int {
   (here.map(it => it.kind.draft).max() else Kind.plain.draft) + 1
 }
 
-// Picks the chamber whose barrels should leave it next. He stays with a wall while barrels are
-// getting over it, and otherwise goes back for the stragglers.
+// Picks the chamber whose barrels should leave it next, going only by the bands. He stays with a
+// wall while barrels are getting over it, and otherwise goes back for the stragglers.
 pub fn chamber_to_tend(game: Game) -> Int {
   last_chamber = game.water.crypt.walls.size
   chambers = game.barrels.map(it => chamber_to_leave(game, it))

@@ -43,6 +43,45 @@ test "he moves his hand at most five times a second, and a player who copies him
   expect copied == his and copied.is_won()
 }
 
+test "he delivers every keg without a crack" {
+  expect play(levels.all[each(8..12)]).barrels.all(it => it.is_delivered() and it.strain == 0)
+}
+
+fn play_by(level: Level, ticks_per_move: Int, should_hold: fn(Game) -> Bool) -> Game {
+  var game = Game(level)
+  for _ in 0..patience_ticks / ticks_per_move {
+    is_holding = should_hold(game)
+    for _ in 0..ticks_per_move { game.tick(is_holding) }
+  }
+
+  game
+}
+
+fn is_cracking(game: Game) -> Bool {
+  game.barrels.any(it => barrels.pinning_wall(game.water, it) is not none)
+}
+
+fn mind_the_bands(game: Game) -> Bool { is_low(game, chamber_to_tend(game)) }
+
+fn obey_the_caption(game: Game) -> Bool { mind_the_bands(game) and not is_cracking(game) }
+
+fn take_the_hint(game: Game) -> Bool {
+  is_low(game, foremost_chamber(game)) and not is_cracking(game)
+}
+
+test "minding only the bands costs a keg in each of the last three crypts" {
+  expect play_by(levels.all[each(9..12)], reaction_ticks, mind_the_bands).bursts() > 0
+}
+
+test "obeying the caption, warnings and all, clears neither of the last two" {
+  game = play_by(levels.all[each(10..12)], each(6, 12, 20), obey_the_caption)
+  expect game.is_over() and not game.is_won()
+}
+
+test "the hints' plan clears the last three, even for a slow hand that can't see ahead" {
+  expect play_by(levels.all[each(9..12)], each(6, 12, 20), take_the_hint).is_won()
+}
+
 fn mix(edit hash: Int, numbers: [Int]) {
   for number in numbers { hash = (hash * 31 + number) % 1_000_000_007 }
 }

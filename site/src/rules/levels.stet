@@ -120,4 +120,52 @@ pub const all: List<Level> = [
     cistern: 5000,
     barrels: [tun(640), keg(400), keg(240), tun(130), plain(40)],
   },
+  Level {
+    name: "The Cider Press",
+    hint: "Get each keg out from under the low arch before you flood for the barrels behind.",
+    crypt: Crypt {
+      walls: [
+        Wall { at: 7, top: 80, arch: 165 },
+        Wall { at: 13, top: 45, arch: 125 },
+        Wall { at: 16, top: 75, arch: 160 },
+      ],
+      grates: [0, 1, 2, 3],
+    },
+    cistern: 6300,
+    barrels: [tun(710), keg(560), plain(510), keg(390), tun(270), plain(210), keg(80)],
+  },
+  Level {
+    name: "The Almoner's Queue",
+    hint: "A long queue will trap a keg under the third arch. Send the front barrels out first.",
+    crypt: Crypt {
+      walls: [
+        Wall { at: 6, top: 45, arch: 125 },
+        Wall { at: 10, top: 100, arch: 175 },
+        Wall { at: 14, top: 30, arch: 105 },
+        Wall { at: 19, top: 115, arch: 195 },
+      ],
+      grates: [0, 1, 2, 3, 4],
+    },
+    cistern: 11_500,
+    barrels: [keg(810), tun(750), plain(550), keg(450), keg(410), tun(350), keg(90), plain(40)],
+  },
+  Level {
+    name: "The Bishop's Tithe",
+    hint: "Leave the stragglers for last, and start no flood with a keg under a low arch.",
+    crypt: Crypt {
+      walls: [
+        Wall { at: 4, top: 60, arch: 135 },
+        Wall { at: 9, top: 110, arch: 185 },
+        Wall { at: 12, top: 30, arch: 100 },
+        Wall { at: 16, top: 85, arch: 160 },
+        Wall { at: 19, top: 120, arch: 195 },
+      ],
+      grates: [0, 1, 2, 3, 4, 5],
+    },
+    cistern: 17_000,
+    barrels: [
+      plain(890), keg(710), tun(650), plain(500), keg(400), keg(360), plain(310), tun(250),
+      keg(100), tun(40),
+    ],
+  },
 ]

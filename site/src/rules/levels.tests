@@ -32,7 +32,31 @@ test "no arch stays drowned after a flood to the brim" {
 }
 
 test "no two crypts share a name, since records are kept by it" {
-  expect Set.of(all.map(level => level.name)).size == 9 and all.size == 9
+  expect Set.of(all.map(level => level.name)).size == 12 and all.size == 12
+}
+
+fn water_used(level: Level) -> Int { level.cistern - cellarer.play(level).water.cistern }
+
+fn tightest_gap(level: Level) -> Int {
+  level.crypt.walls.map(wall => wall.arch - wall.top).min() else panic("there are no walls")
+}
+
+test "each of the last three crypts has every kind, and at most a quarter more water than he uses" {
+  level = all[each(9..12)]
+  expect barrels.Kind.all.all(kind => level.barrels.any(it => it.kind == kind))
+  expect level.crypt.walls.size >= 3 and level.barrels.size >= 7
+  expect level.cistern * 4 <= water_used(level) * 5
+}
+
+test "each of them has more walls and barrels than the one before it, and a tighter arch" {
+  for i in 9..12 {
+    (easier, harder) = (all[i - 1], all[i])
+    expect harder.crypt.walls.size > easier.crypt.walls.size
+    expect harder.barrels.size > easier.barrels.size and tightest_gap(harder) < tightest_gap(easier)
+  }
+
+  // This is each cistern, as a percentage of the water that he uses.
+  expect all[9..].map(level => level.cistern * 100 / water_used(level)) == [123, 117, 111]
 }
 
 const cooperage = all[8]
