@@ -70,7 +70,7 @@ fn animate(canvas: HTMLCanvasElement) {
   loop {
     if blank(canvas) is some(pen) { paint(pen, session.game, scene) }
     now = await Window.next_frame()
-    scene.advance((now - last_frame) / 1000.0, tide(), session.game.delivered())
+    scene.advance((now - last_frame) / 1000.0, tide(), session.game.barrels)
     last_frame = now
 
     // Holding the scene's clock still stops the ripples and the spray, and not the game.

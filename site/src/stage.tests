@@ -1,6 +1,6 @@
 // These read the canvas. The floor is at y = 540, and the first crypt's wall is at x = 600.
 import test_tabs { BoundingBox, BrowserTab, TestColor, css, wait }
-import ./helpers { buckets, clear_first_crypt, hold_for, open_game, paint_at }
+import ./helpers { buckets, clear_first_crypt, hold_for, open_cooperage, open_game, paint_at, play }
 import ./rules/barrels { Kind }
 import ./rules/cellarer { Cellarer }
 import ./rules/crypt { brim, door_x }
@@ -272,7 +272,7 @@ test "a barrel that's caught at the far lip of a sill has stone under both its e
   expect is_stone(tab, 615.0, 483.0) and is_stone(tab, 659.0, 483.0)
 }
 
-test "wherever a barrel can be left high and dry, there's stone under all of it" {
+test "wherever even a tun can be left high and dry, there's stone under all of it" {
   set_time_limit(120s)
   tab = open_game()
   for level in levels.all {
@@ -280,14 +280,62 @@ test "wherever a barrel can be left high and dry, there's stone under all of it"
     dry = Game(level).water
     var footings = Set<(Int, Int)>()
     for place in 0..door_x {
-      keel = barrels.keel_height(dry, barrels.plain(place))
+      keel = barrels.keel_height(dry, barrels.tun(place))
       if keel == 0 { continue }
-      for x in place - 23..=place + 23 {
-        if x % 10 == 0 { footings.add((x, keel)) }
+      for x in place - 31..=place + 31 {
+        if x % 10 == 0 or x % 25 == 0 { footings.add((x, keel)) }
       }
     }
 
     expect footings.size >= level.crypt.walls.size
     for (x, keel) in footings { expect is_stone(tab, frame.x(x), frame.y(keel - 3)) }
   }
+}
+
+// Tells the kinds apart by the color of their staves.
+fn kind_at(tab: BrowserTab, x: F64, y: F64) -> Kind? {
+  color = paint_at(tab, x, y)
+  if color.a < 255 or color.r < color.b + 30 { return none }
+  if color.g > 170 { return :keg }
+  if color.g > 85 { :plain } else { :tun }
+}
+
+const cooperage_cargo: List<Kind?> = [Kind.tun, Kind.keg, Kind.keg, Kind.tun, Kind.plain]
+
+test "each kind is drawn at its own size, and in a color that tells it apart even on a phone" {
+  tab = open_cooperage()
+  wait(200ms)
+  for (x, length, height) in [(690.0, 64.0, 54.0), (290.0, 32.0, 26.0), (90.0, 48.0, 38.0)] {
+    (end, top) = (x + length / 2.0, frame.floor - height)
+    expect [end - 3.0, end + 3.0].map(it => paint_at(tab, it, top + height / 2.0).a) == [255, 0]
+    expect [top + 3.0, top - 3.0].map(it => paint_at(tab, x, it).a) == [255, 0]
+  }
+
+  tab.resize(320, 480)
+  wait(200ms)
+  expect [690.0, 450.0, 290.0, 180.0, 90.0].map(x => kind_at(tab, x, 524.0)) == cooperage_cargo
+}
+
+test "each kind keeps its looks on the cart" {
+  set_time_limit(120s)
+  tab = open_cooperage()
+  play(tab, [5s, 4s, 4s, 9s])
+  places = [(914.0, 107.0), (948.0, 114.0), (971.0, 114.0), (1005.0, 107.0), (926.0, 79.0)]
+  expect places.map(((x, y)) => kind_at(tab, x, y)) == cooperage_cargo
+}
+
+fn has_band(tab: BrowserTab, x: F64, lowest: Int, highest: Int) -> Bool {
+  [lowest, highest].all(level => is_bright_green(paint_at(tab, x, frame.y(level))))
+}
+
+test "a wall's band and sign are drawn for the next barrel to cross it" {
+  tab = open_cooperage()
+  wait(200ms)
+  expect has_band(tab, 560.0, 43, 100) and has_band(tab, 860.0, 130, 159)
+
+  // This is 48 inches, which is enough for a keg and for nothing else.
+  hold_for(tab, 1.6s)
+  expect paint_at(tab, 550.0, 292.0) == TestColor { r: 120, g: 240, b: 150, a: 255 }
+  play(tab, [3.4s, 2s])
+  expect has_band(tab, 560.0, 65, 94) and not is_bright_green(paint_at(tab, 560.0, frame.y(43)))
 }

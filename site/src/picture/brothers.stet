@@ -1,6 +1,6 @@
 // The two monks: one works the sluice, and the other hauls each barrel out of the door.
 import browser
-import ../rules/barrels
+import ../rules/barrels { Barrel, Kind }
 import ../rules/crypt { door_x }
 import ../rules/game { Game }
 import ./brush { Pen, disc }
@@ -18,7 +18,10 @@ const far_scale = 0.68
 
 pub fn draw(pen: Pen, game: Game, scene: Scene) {
   brush.at(pen, 290.0, frame.ground - 1.0, () => draw_sluice_keeper(pen, scene.inflow))
-  is_hauling = scene.deliveries.any(age => age < haul_seconds)
+  is_hauling = any i, barrel in game.barrels {
+    barrel.is_delivered() and scene.gone_for(i) is some(age) and age < haul_seconds
+  }
+
   brush.at(pen, frame.x(door_x) + 5.0, threshold, () => {
     if is_hauling {
       draw_monk(pen, 0.16, (-10.0, -30.0))
@@ -27,12 +30,13 @@ pub fn draw(pen: Pen, game: Game, scene: Scene) {
     }
   })
 
-  for barrel in 0..game.barrels.size {
-    match scene.deliveries.get(barrel) {
+  places = places_on_cart(game.barrels)
+  for i, barrel in game.barrels {
+    match scene.gone_for(i) {
       some(age) if age >= haul_seconds =>
-        draw_toss(pen, barrel, min((age - haul_seconds) / toss_seconds, 1.0))
-      some(age) => draw_haul(pen, game, age / haul_seconds)
-      none => draw_empty_place(pen, barrel)
+        draw_toss(pen, barrel, places[i], min((age - haul_seconds) / toss_seconds, 1.0))
+      some(age) => draw_haul(pen, game, barrel, age / haul_seconds)
+      none => draw_empty_place(pen, barrel, places[i])
     }
   }
 }
@@ -64,46 +68,70 @@ fn draw_monk(pen: Pen, lean: F64, hand: (F64, F64)) {
 
 fn between(from: F64, to: F64, progress: F64) -> F64 { from + (to - from) * progress }
 
-fn draw_barrel(pen: Pen, x: F64, y: F64, scale: F64) {
+fn draw_barrel(pen: Pen, barrel: Barrel, x: F64, y: F64, scale: F64) {
   brush.at(pen, x, y, () => {
     pen.scale(scale, scale)
-    casks.draw_one(pen)
+    casks.draw_one(pen, barrel)
   })
 }
 
-fn draw_haul(pen: Pen, game: Game, progress: F64) {
+fn draw_haul(pen: Pen, game: Game, barrel: Barrel, progress: F64) {
   x = frame.x(door_x)
-  afloat = frame.y(barrels.keel_height(game.water, barrels.plain(door_x))) - casks.half_height
+  afloat = casks.middle_y(barrel.kind, barrels.keel_height(game.water, barrel))
   y = between(afloat, threshold - 14.0, progress)
   brush.line(pen, [(x, threshold - 31.0), (x, y)], 2.0, "#e8d9ae")
-  draw_barrel(pen, x, y, between(1.0, far_scale, progress))
+  draw_barrel(pen, barrel, x, y, between(1.0, far_scale, progress))
 }
+
+// `x` and `y` are its middle.
+data CartPlace { x: F64, y: F64, width: F64, height: F64 }
 
 // Barrels are stacked on the cart in rows of four, three, two and one.
-fn place_on_cart(barrel: Int) -> (F64, F64) {
-  var row = 0, along = barrel
-  while row < 3 and along >= 4 - row {
-    along -= 4 - row
-    row += 1
+fn places_on_cart(cargo: [Barrel]) -> List<CartPlace> {
+  var places = List<CartPlace>(), row_size = 4
+  while places.size < cargo.size {
+    below = copy places
+    row = List.filled_by(row_size, i => cargo.get(below.size + i)?.kind else Kind.plain)
+    var left = yard.cart_x - row.sum(width_on_cart) / 2.0
+    for kind in row {
+      places.push(place_on(below, kind, left))
+      left += width_on_cart(kind)
+    }
+
+    row_size = max(row_size - 1, 1)
   }
 
-  (yard.cart_x + (F64(along) - F64(3 - row) / 2.0) * 34.0, yard.cart_y - 13.0 - F64(row) * 22.0)
+  places
 }
 
-fn draw_toss(pen: Pen, barrel: Int, progress: F64) {
-  (x, y) = place_on_cart(barrel)
+fn width_on_cart(kind: Kind) -> F64 { (F64(kind.length) * far_scale).round() + 1.0 }
+
+// A barrel nestles into the highest of those that are under it.
+fn place_on(below: [CartPlace], kind: Kind, left: F64) -> CartPlace {
+  (width, height) = (width_on_cart(kind), (F64(kind.height()) * far_scale).round())
+  x = left + width / 2.0
+  var bed = yard.cart_y
+  for other in below {
+    is_under = (other.x - x).abs() < (other.width + width) * 0.4
+    if is_under { bed = min(bed, other.y - other.height / 2.0 + 4.0) }
+  }
+
+  CartPlace { x, y: bed - height / 2.0, width, height }
+}
+
+fn draw_toss(pen: Pen, barrel: Barrel, place: CartPlace, progress: F64) {
   arc = 170.0 * progress * (1.0 - progress)
   draw_barrel(
     pen,
-    between(yard.stair_house_x, x, progress),
-    between(frame.ground - 16.0, y, progress) - arc,
+    barrel,
+    between(yard.stair_house_x, place.x, progress),
+    between(frame.ground - 16.0, place.y, progress) - arc,
     far_scale,
   )
 }
 
-fn draw_empty_place(pen: Pen, barrel: Int) {
-  (x, y) = place_on_cart(barrel)
+fn draw_empty_place(pen: Pen, barrel: Barrel, place: CartPlace) {
   pen.global_alpha = 0.13
-  draw_barrel(pen, x, y, far_scale)
+  draw_barrel(pen, barrel, place.x, place.y, far_scale)
   pen.global_alpha = 1
 }

@@ -1,42 +1,66 @@
 // The barrels.
 import browser
-import ../rules/barrels { Kind }
+import ../rules/barrels { Barrel, Kind }
 import ../rules/game { Game }
 import ./brush { Pen }
 import ./flood
 import ./frame
 import ./scene { Scene }
 
+// Every kind is drawn at a plain barrel's size, with the pen stretched to its own.
 const half_length = F64(Kind.plain.length) / 2.0 - 0.8
-pub const half_height = F64(Kind.plain.height()) / 2.0
+const half_height = F64(Kind.plain.height()) / 2.0
+
+// On a phone a barrel is only a few pixels, so the kinds differ in color as well as in size.
+data Colors { top: Literal, bottom: Literal, hoop: Literal, glint: Literal }
+
+table colors_of(kind: Kind) -> Colors {
+  :plain => Colors { top: "#e3a558", bottom: "#96521f", hoop: "#3b3841", glint: "#8b8894" }
+  :tun => Colors { top: "#b5453c", bottom: "#6b1d20", hoop: "#d9a842", glint: "#ffe9a8" }
+  :keg => Colors { top: "#fff6dc", bottom: "#dcc391", hoop: "#77763a", glint: "#a8a35c" }
+}
 
 pub fn draw(pen: Pen, game: Game, scene: Scene) {
-  at_each_barrel(pen, game, scene, () => draw_one(pen))
+  at_each_barrel(pen, game, scene, barrel => draw_one(pen, barrel))
 }
 
 pub fn trace_outlines(pen: Pen, game: Game, scene: Scene) {
   pen.begin_path()
-  at_each_barrel(pen, game, scene, () => trace_outline(pen))
+  at_each_barrel(pen, game, scene, barrel => at_size_of(pen, barrel.kind, () => trace_outline(pen)))
 }
 
-fn at_each_barrel(pen: Pen, game: Game, scene: Scene, paint: fn()) {
+fn at_each_barrel(pen: Pen, game: Game, scene: Scene, paint: fn(Barrel)) {
   for barrel in game.barrels {
     if not barrel.is_in_crypt() { continue }
     (x, keel) = (frame.x(barrel.x), barrels.keel_height(game.water, barrel))
     is_afloat = keel == barrels.level_at(game.water, barrel.x) - barrel.kind.draft
     slope = flood.ripple(x + 12.0, scene) - flood.ripple(x - 12.0, scene)
-    brush.at(pen, x, frame.y(keel) - half_height, () => {
+    brush.at(pen, x, middle_y(barrel.kind, keel), () => {
       if is_afloat { pen.rotate(slope / 40.0) }
-      paint()
+      paint(barrel)
     })
   }
 }
 
+pub fn middle_y(kind: Kind, keel: Int) -> F64 { frame.y(keel) - F64(kind.height()) / 2.0 }
+
+fn at_size_of(pen: Pen, kind: Kind, paint: fn()) {
+  pen.save()
+  pen.scale(F64(kind.length) / F64(Kind.plain.length), F64(kind.height()) / F64(Kind.plain.height()))
+  paint()
+  pen.restore()
+}
+
 // Draws a barrel on its side, around the origin.
-pub fn draw_one(pen: Pen) {
+pub fn draw_one(pen: Pen, barrel: Barrel) {
+  at_size_of(pen, barrel.kind, () => draw_cask(pen, barrel.kind))
+}
+
+fn draw_cask(pen: Pen, kind: Kind) {
+  colors = colors_of(kind)
   pen.begin_path()
   trace_outline(pen)
-  pen.fill_style = brush.fade(pen, -half_height, half_height, "#e3a558", "#96521f")
+  pen.fill_style = brush.fade(pen, -half_height, half_height, colors.top, colors.bottom)
   pen.fill()
   brush.stroke(pen, 1.6, "#2c180b")
   for seam in [-0.62, -0.22, 0.22, 0.62] {
@@ -46,12 +70,14 @@ pub fn draw_one(pen: Pen) {
   }
 
   for (x, half) in [(-19.0, 15.0), (-11.5, 17.6), (11.5, 17.6), (19.0, 15.0)] {
-    brush.box(pen, x - 1.6, -half, 3.2, half * 2.0, "#3b3841")
-    brush.box(pen, x - 1.6, -half + 3.0, 3.2, 6.0, "#8b8894")
+    if kind == :keg and x.abs() < 19.0 { continue }
+    brush.box(pen, x - 1.6, -half, 3.2, half * 2.0, colors.hoop)
+    brush.box(pen, x - 1.6, -half + 3.0, 3.2, 6.0, colors.glint)
   }
 
-  // The abbey's mark is an apple.
-  brush.disc(pen, 0.0, -7.0, 4.2, "#b52f26")
+  // The abbey's mark is an apple. A keg goes without, so that its first crack shows.
+  if kind == :keg { return }
+  brush.disc(pen, 0.0, -7.0, 4.2, if kind == :tun { colors.hoop } else { "#b52f26" })
   brush.line(pen, [(0.0, -10.5), (2.6, -13.4)], 1.8, "#3f6b2a")
 }
 

@@ -137,9 +137,9 @@ fn draw_archway(pen: Pen, x: F64, crown: F64, sill: F64) {
   pen.restore()
 }
 
-// A barrel can be stranded with only an inch over the wall, and all of it rests on this ledge.
+// A tun can be stranded with only an inch over the wall, and all of it rests on this ledge.
 fn draw_ledge(pen: Pen, x: F64, sill: F64) {
-  reach = F64(Kind.plain.reach() + Kind.plain.length / 2)
+  reach = F64(Kind.tun.reach() + Kind.tun.length / 2)
   for course, color in ["#97876c", "#6f624f", "#5b4e41", "#4d4237"] {
     half = reach - 11.0 * F64(course)
     box(pen, x - half, sill + 6.0 * F64(course), half * 2.0, 6.0, color)
