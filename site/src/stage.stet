@@ -74,7 +74,8 @@ fn animate(canvas: HTMLCanvasElement) {
     last_frame = now
 
     // Holding the scene's clock still stops the ripples and the spray, and not the game.
-    if Window.matches_media("(prefers-reduced-motion: reduce)") { scene.seconds = 0.0 }
+    scene.is_still = Window.matches_media("(prefers-reduced-motion: reduce)")
+    if scene.is_still { scene.seconds = 0.0 }
   }
 }
 
@@ -87,6 +88,7 @@ fn paint(pen: Pen, game: Game, scene: Scene) {
   casks.draw(pen, game, scene)
   pen.global_alpha = 1
   guides.draw_bands(pen, game, scene)
+  casks.draw_bursts(pen, game, scene)
   brothers.draw(pen, game, scene)
   guides.draw_signs(pen, game, scene)
 }

@@ -339,3 +339,54 @@ test "a wall's band and sign are drawn for the next barrel to cross it" {
   play(tab, [3.4s, 2s])
   expect has_band(tab, 560.0, 65, 94) and not is_bright_green(paint_at(tab, 560.0, frame.y(43)))
 }
+
+// Counts the dark spots on The Cooperage's second keg, where a steady flood pins it.
+fn cracked_spots(tab: BrowserTab) -> Int {
+  spots = List.filled_by(35, i => paint_at(tab, 541.0 + 3.0 * F64(i % 7), 432.0 + 3.0 * F64(i / 7)))
+  spots.count(color => color.g < 130)
+}
+
+test "a keg's cracks grow with its strain" {
+  set_time_limit(120s)
+  tab = open_cooperage()
+  var counts = List<Int>()
+  for time in [4.6s, 1s, 800ms] {
+    hold_for(tab, time)
+    counts.push(cracked_spots(tab))
+  }
+
+  expect 0 < counts[0] < counts[1] < counts[2]
+}
+
+// This is over the first wall's arch, where nothing else is painted on this canvas.
+fn above_the_burst(tab: BrowserTab) -> List<TestColor> {
+  List.filled_by(21, i => paint_at(tab, 541.0 + 3.0 * F64(i % 7), 398.0 + 8.0 * F64(i / 7)))
+}
+
+fn is_crossed_out(tab: BrowserTab, x: F64) -> Bool {
+  paint_at(tab, x, 114.0) == TestColor { r: 255, g: 80, b: 64, a: 255 }
+}
+
+test "a burst leaves splinters, which reduced motion stills, and then only a cross on the cart" {
+  set_time_limit(120s)
+  is_reduced = each(false, true)
+  tab = open_cooperage()
+  tab.set_reduced_motion(is_reduced)
+  play(tab, [6s, 400ms])
+  expect above_the_burst(tab).all(it => it.a == 0) and paint_at(tab, 550.0, 438.0).a == 255
+  expect not is_crossed_out(tab, 971.5)
+
+  // The picture is a frame behind the game, and the splinters take another to get this far.
+  wait(600ms)
+  splinters = above_the_burst(tab)
+  expect splinters.any(it => it.a > 200)
+  wait(200ms)
+  expect (above_the_burst(tab) == splinters) == is_reduced
+
+  wait(800ms)
+  expect above_the_burst(tab).all(it => it.a == 0) and paint_at(tab, 550.0, 438.0).a < 255
+  expect is_crossed_out(tab, 971.5) and not is_crossed_out(tab, 948.5)
+  tab.press("r")
+  wait(200ms)
+  expect not is_crossed_out(tab, 971.5)
+}

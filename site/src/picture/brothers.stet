@@ -33,6 +33,7 @@ pub fn draw(pen: Pen, game: Game, scene: Scene) {
   places = places_on_cart(game.barrels)
   for i, barrel in game.barrels {
     match scene.gone_for(i) {
+      some(_) if barrel.is_burst() => draw_lost_place(pen, barrel, places[i])
       some(age) if age >= haul_seconds =>
         draw_toss(pen, barrel, places[i], min((age - haul_seconds) / toss_seconds, 1.0))
       some(age) => draw_haul(pen, game, barrel, age / haul_seconds)
@@ -134,4 +135,13 @@ fn draw_empty_place(pen: Pen, barrel: Barrel, place: CartPlace) {
   pen.global_alpha = 0.13
   draw_barrel(pen, barrel, place.x, place.y, far_scale)
   pen.global_alpha = 1
+}
+
+fn draw_lost_place(pen: Pen, keg: Barrel, place: CartPlace) {
+  pen.global_alpha = 0.4
+  draw_barrel(pen, keg, place.x, place.y, far_scale)
+  pen.global_alpha = 1
+  for rise in [-8.0, 8.0] {
+    brush.line(pen, [(place.x - 9.0, place.y - rise), (place.x + 9.0, place.y + rise)], 4.5, "#ff5040")
+  }
 }

@@ -1,8 +1,9 @@
 // The barrels.
 import browser
-import ../rules/barrels { Barrel, Kind }
+import math { tau }
+import ../rules/barrels { Barrel, Kind, bursting_strain }
 import ../rules/game { Game }
-import ./brush { Pen }
+import ./brush { Pen, scatter }
 import ./flood
 import ./frame
 import ./scene { Scene }
@@ -10,6 +11,10 @@ import ./scene { Scene }
 // Every kind is drawn at a plain barrel's size, with the pen stretched to its own.
 const half_length = F64(Kind.plain.length) / 2.0 - 0.8
 const half_height = F64(Kind.plain.height()) / 2.0
+
+const crack_count = 6
+const splinter_count = 16
+const splinter_seconds = 0.9
 
 // On a phone a barrel is only a few pixels, so the kinds differ in color as well as in size.
 data Colors { top: Literal, bottom: Literal, hoop: Literal, glint: Literal }
@@ -53,7 +58,10 @@ fn at_size_of(pen: Pen, kind: Kind, paint: fn()) {
 
 // Draws a barrel on its side, around the origin.
 pub fn draw_one(pen: Pen, barrel: Barrel) {
-  at_size_of(pen, barrel.kind, () => draw_cask(pen, barrel.kind))
+  at_size_of(pen, barrel.kind, () => {
+    draw_cask(pen, barrel.kind)
+    if barrel.strain > 0 { draw_cracks(pen, F64(barrel.strain) / F64(bursting_strain)) }
+  })
 }
 
 fn draw_cask(pen: Pen, kind: Kind) {
@@ -79,6 +87,49 @@ fn draw_cask(pen: Pen, kind: Kind) {
   if kind == :keg { return }
   brush.disc(pen, 0.0, -7.0, 4.2, if kind == :tun { colors.hoop } else { "#b52f26" })
   brush.line(pen, [(0.0, -10.5), (2.6, -13.4)], 1.8, "#3f6b2a")
+}
+
+// They grow in number, length and width as `harm` goes from 0 to 1.
+fn draw_cracks(pen: Pen, harm: F64) {
+  for crack in 0..2 + (harm * F64(crack_count - 2)).round().to_int_clamped() {
+    heading = F64(crack) * 2.4 + 0.9
+    points = List.filled_by(5, step => {
+      along = F64(step) / 4.0 * (0.4 + 0.5 * harm)
+      angle = heading + if step % 2 == 0 { 0.16 } else { -0.16 }
+      (angle.cos() * along * half_length, angle.sin() * along * half_height)
+    })
+
+    brush.line(pen, points, 1.6 + 1.6 * harm, "#4a0f08")
+  }
+}
+
+pub fn draw_bursts(pen: Pen, game: Game, scene: Scene) {
+  for i, keg in game.barrels {
+    age = scene.gone_for(i) else continue
+    if not keg.is_burst() or age >= splinter_seconds { continue }
+
+    // With reduced motion, the splinters are one still picture.
+    progress = if scene.is_still { 0.3 } else { age / splinter_seconds }
+    for wall in game.water.crypt.walls.filter(it => keg.is_crossing(it)) {
+      y = middle_y(keg.kind, wall.arch - keg.kind.height())
+      brush.at(pen, frame.x(keg.x), y, () => draw_splinters(pen, progress))
+    }
+  }
+}
+
+fn draw_splinters(pen: Pen, progress: F64) {
+  pen.global_alpha = min(2.0 - 2.0 * progress, 1.0)
+  brush.glow(pen, 0.0, 0.0, 30.0 + 50.0 * progress, "255 190 70", 0.8)
+  for splinter in 0..splinter_count {
+    seed = F64(splinter)
+    angle = tau * (seed + scatter(seed)) / F64(splinter_count)
+    distance = 8.0 + (25.0 + 55.0 * scatter(seed + 0.5)) * progress.sqrt()
+    fall = 30.0 * progress * progress
+    brush.at(pen, angle.cos() * distance, angle.sin() * distance + fall, () => {
+      pen.rotate(angle + progress * 9.0 * scatter(seed + 0.2))
+      brush.polygon(pen, [(-8.0, -2.5), (9.0, 0.0), (-5.0, 2.5)], colors_of(:keg).top)
+    })
+  }
 }
 
 fn trace_outline(pen: Pen) {

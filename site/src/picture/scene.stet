@@ -3,6 +3,7 @@ import ../rules/barrels { Barrel }
 
 pub data Scene {
   seconds: F64 = 0.0,
+  is_still: Bool = false,
   // These go from 0 to 1, and ease in and out so that quick taps don't flicker.
   inflow: F64 = 0.0,
   outflow: F64 = 0.0,
