@@ -77,14 +77,27 @@ view Help() {
     <h2 id="help" tabindex="-1" autofocus>"Float the cider to the door"</h2>
     <p>
       "Hold the button, the picture, Space or ↑ to let water in. It fills each chamber and spills "
-      "into the next. Let go, and it drains away for good. The game ends when the cistern is empty."
+      "into the next. Let go, and it drains away for good. The game ends when the cistern is empty, "
+      "or no barrels are left."
     </p>
     <ul>
       <li><span class="too-shallow">"▲"</span>"Too shallow: a barrel would strike the wall."</li>
       <li><span class="clear">"●"</span>"Clear: the water is in the wall's green band."</li>
       <li><span class="too-high">"▼"</span>"Too high: a barrel would strike the arch."</li>
     </ul>
-    <p>"You earn a star for each third of the barrels that you deliver."</p>
+    <p>
+      "A wall's band and sign are for the next barrel to cross it. Big dark tuns need deeper water "
+      "and more headroom than plain barrels, and small pale kegs need less."
+    </p>
+    <p>
+      "A keg cracks while it's under an arch in water that's too high for it. Cracks never heal, "
+      "and after two seconds in all it bursts, and is crossed off the cart. One that only touches "
+      "the wall is safe."
+    </p>
+    <p>
+      "You earn a star for each third of the barrels that you deliver. A cracked keg counts in full, "
+      "but a burst costs the third star."
+    </p>
     <shortcuts.Sheet commands={keys}/>
     <button class="primary" on.click={@shows_help = false}>"Back to the crypt"</button>
   </dialog.Dialog>

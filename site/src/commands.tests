@@ -46,6 +46,16 @@ test "the help pauses the game, and forgets a key that was held" {
   expect not is_flooding(tab)
 }
 
+test "the help explains tuns and kegs, and can be read and closed on a small phone" {
+  tab = open_game()
+  tab.resize(320, 480)
+  tab.click("How to play")
+  expect ["next barrel", "tuns", "bursts"].all(words => tab.has_text(role(:dialog), words))
+  expect tab.bounding_box(css("#help")).y >= 0.0 and not tab.overflows_horizontally(role(:dialog))
+  tab.click("Back to the crypt")
+  expect tab.count(role(:dialog)) == 0
+}
+
 test "the sound stays off after a reload" {
   tab = open_game()
   tab.click("Turn the sound off")

@@ -142,6 +142,11 @@ fn draw_lost_place(pen: Pen, keg: Barrel, place: CartPlace) {
   draw_barrel(pen, keg, place.x, place.y, far_scale)
   pen.global_alpha = 1
   for rise in [-8.0, 8.0] {
-    brush.line(pen, [(place.x - 9.0, place.y - rise), (place.x + 9.0, place.y + rise)], 4.5, "#ff5040")
+    brush.line(
+      pen,
+      [(place.x - 9.0, place.y - rise), (place.x + 9.0, place.y + rise)],
+      4.5,
+      "#ff5040",
+    )
   }
 }

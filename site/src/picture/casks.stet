@@ -21,8 +21,8 @@ data Colors { top: Literal, bottom: Literal, hoop: Literal, glint: Literal }
 
 table colors_of(kind: Kind) -> Colors {
   :plain => Colors { top: "#e3a558", bottom: "#96521f", hoop: "#3b3841", glint: "#8b8894" }
-  :tun => Colors { top: "#b5453c", bottom: "#6b1d20", hoop: "#d9a842", glint: "#ffe9a8" }
-  :keg => Colors { top: "#fff6dc", bottom: "#dcc391", hoop: "#77763a", glint: "#a8a35c" }
+  :tun   => Colors { top: "#b5453c", bottom: "#6b1d20", hoop: "#d9a842", glint: "#ffe9a8" }
+  :keg   => Colors { top: "#fff6dc", bottom: "#dcc391", hoop: "#77763a", glint: "#a8a35c" }
 }
 
 pub fn draw(pen: Pen, game: Game, scene: Scene) {
@@ -51,7 +51,10 @@ pub fn middle_y(kind: Kind, keel: Int) -> F64 { frame.y(keel) - F64(kind.height(
 
 fn at_size_of(pen: Pen, kind: Kind, paint: fn()) {
   pen.save()
-  pen.scale(F64(kind.length) / F64(Kind.plain.length), F64(kind.height()) / F64(Kind.plain.height()))
+  pen.scale(
+    F64(kind.length) / F64(Kind.plain.length),
+    F64(kind.height()) / F64(Kind.plain.height()),
+  )
   paint()
   pen.restore()
 }
