@@ -1,32 +1,7 @@
 #!/usr/bin/env python3
 """Counts the plops and the bells as the cellarer takes three barrels over a wall and out."""
 from support.chromium import open_game
-from support.microphone import MICROPHONE
-
-# This notes each tone as it starts. It also stills the water's noise, so that only tones are heard.
-TONES = """{
-  window.tones = []
-  for (const name of ["setValueAtTime", "exponentialRampToValueAtTime"]) {
-    const schedule = AudioParam.prototype[name]
-    AudioParam.prototype[name] = function (value, time) {
-      (this.values ??= []).push(value)
-      return schedule.call(this, value, time)
-    }
-  }
-
-  const start = OscillatorNode.prototype.start
-  OscillatorNode.prototype.start = function (time) {
-    const hertz = this.frequency.values
-    tones.push({ frame: document.timeline.currentTime, from: hertz[0], to: hertz.at(-1), peak: 0 })
-    return start.call(this, time)
-  }
-
-  AudioBufferSourceNode.prototype.start = () => {}
-  setInterval(() => {
-    const latest = tones.at(-1)
-    if (latest) latest.peak = Math.max(latest.peak, loudness())
-  }, 5)
-}"""
+from support.microphone import MICROPHONE, TONES
 
 with open_game(MICROPHONE + TONES) as page:
     page.press("w")

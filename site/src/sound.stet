@@ -1,4 +1,5 @@
-// The rush of the sluice, a plop as each barrel clears a wall, and a bell as each is delivered.
+// The rush of the sluice, a plop as each barrel clears a wall, a bell as each is delivered, and a
+// crack as a keg bursts.
 import browser
 import random
 import storage
@@ -19,6 +20,7 @@ var rush: GainNode? = none
 var speaker: GainNode? = none
 
 live delivered = session.game.delivered()
+live bursts = session.game.bursts()
 live crossings = session.game.barrels.sum(it => session.level.crypt.chamber_at(it.x))
 
 pub fn toggle() { @muted.set(not @is_muted) }
@@ -88,10 +90,13 @@ task follow_barrels {
   run while session.phase == :playing or session.phase == :ending
 
   loop {
-    (delivered_before, crossings_before) = (@delivered, @crossings)
-    await until @delivered != delivered_before or @crossings != crossings_before
+    (delivered_before, crossings_before, bursts_before) = (@delivered, @crossings, @bursts)
+    await until @delivered != delivered_before
+      or @crossings != crossings_before
+      or @bursts != bursts_before
     if @delivered > delivered_before { ring_bell(@delivered - 1) }
     if @crossings > crossings_before { play_tone(170.0, 520.0, 0.16, 0.16) }
+    if @bursts > bursts_before { crack() }
   }
 }
 
@@ -103,17 +108,30 @@ fn ring_bell(step: Int) {
   }
 }
 
-fn play_tone(from_hertz: F64, to_hertz: F64, loudness: F64, seconds: F64) {
-  claim if old @is_muted { start_tone never called }
-
-  if not @is_muted { start_tone(from_hertz, to_hertz, loudness, seconds) }
+// These are harsh and falling, where every other tone is pure.
+fn crack() {
+  play_tone(2300.0, 300.0, 0.14, 0.08, wave: :square)
+  play_tone(610.0, 70.0, 0.22, 0.25, wave: :sawtooth)
+  play_tone(150.0, 45.0, 0.3, 0.45, wave: :sawtooth)
 }
 
-fn start_tone(from_hertz: F64, to_hertz: F64, loudness: F64, seconds: F64) {
+fn play_tone(
+  from_hertz: F64,
+  to_hertz: F64,
+  loudness: F64,
+  seconds: F64,
+  wave: OscillatorType = :sine,
+) {
+  claim if old @is_muted { start_tone never called }
+
+  if not @is_muted { start_tone(from_hertz, to_hertz, loudness, seconds, wave) }
+}
+
+fn start_tone(from_hertz: F64, to_hertz: F64, loudness: F64, seconds: F64, wave: OscillatorType) {
   context = @audio else return
   output = @speaker else return
   now = context.current_time
-  tone = OscillatorNode(context)
+  tone = OscillatorNode(context, type: wave)
   tone.frequency.set_value_at_time(from_hertz, now)
   tone.frequency.exponential_ramp_to_value_at_time(to_hertz, now + seconds)
   volume = GainNode(context)
