@@ -210,7 +210,11 @@ dialog.help { width: 34rem; }
 }
 
 @media (max-width: 460px) { main { --second-row: 24px; } }
-@media (max-width: 760px) and (orientation: landscape) { main { --second-row: 8px; } }
+
+@media (max-width: 760px) and (orientation: landscape) {
+  main { --second-row: 8px; }
+  hgroup { flex-shrink: 1; }
+}
 
 /* On a phone that's upright, the button goes at the bottom, under the thumb. */
 @media (max-width: 860px) and (orientation: portrait) {

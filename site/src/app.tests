@@ -223,14 +223,22 @@ test "every crypt can be chosen at 320 by 480, and its hint leaves room for the 
     expect tab.bounding_box(css("main")).height <= 480.0
   }
 
-  tab.click("Tonight's crypt, 0 stars")
+  // This is the tallest that the page gets, since both the header and the record wrap.
+  tab.store(
+    :local,
+    "records",
+    `{"best":{"The crypt for 2027-03-01":{"delivered":8,"barrels":8,"buckets_left":2000}}}`,
+  )
+  tab.click("Tonight's crypt, 3 stars")
   expect tab.texts(css("hgroup p")) == ["The crypt for 2027-03-01"]
+  button = tab.bounding_box(css("#sluice"))
+  expect button.y + button.height - tab.bounding_box(css("main")).y <= 480.0
 }
 
 test "each crypt's button is in the window, apart from the others and large enough for a finger" {
   set_time_limit(120s)
   tab = open_game()
-  for (width, height) in [(320, 480), (465, 800), (568, 320), (667, 375), (765, 390), (870, 700)] {
+  for (width, height) in [(320, 480), (465, 800), (480, 320), (667, 375), (765, 390), (870, 700)] {
     tab.resize(width, height)
     boxes = tab.bounding_boxes(css("header button"))
     for box in boxes {

@@ -51,8 +51,18 @@ button :global(svg) {
 
 /* Where one row would be too fine for a finger, there are two. style.css leaves room for them. */
 @media (max-width: 460px), (max-width: 760px) and (orientation: landscape) {
-  nav { display: grid; grid-template-columns: repeat(7, minmax(0, 1fr)); gap: 2px 4px; flex-grow: 1; }
+  nav {
+    display: grid;
+    flex: 1 0 auto;
+    grid-template-columns: repeat(7, minmax(24px, 1fr));
+    gap: 2px 4px;
+  }
+
   button { width: auto; height: 34px; min-height: 0; gap: 0; padding: 2px 0 0; font-size: 0.9rem; }
+}
+
+@media (max-width: 460px) and (max-height: 540px) {
+  button { height: 30px; }
 }
 
 @media (max-width: 760px) and (orientation: landscape) {
