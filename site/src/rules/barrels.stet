@@ -80,6 +80,16 @@ pub fn next_ahead(barrels: [Barrel], index: Int) -> Int? {
 
 // Says what a barrel is doing, or what keeps it from moving.
 pub fn motion(water: Water, barrels: [Barrel], index: Int) -> Motion {
+  require 0 <= index < barrels.size
+  claim if are_in_line(barrels) {
+    is_unblocked = every ahead in 0..index {
+      not barrels[ahead].is_in_crypt() or barrels[index].front() < barrels[ahead].back()
+    }
+
+    (result == :drifting)
+      == (barrels[index].is_in_crypt() and is_unblocked and has_clearance(water, barrels[index]))
+  }
+
   barrel = barrels[index]
   if barrel.is_delivered() { return :delivered }
   if barrel.is_burst() { return :burst }
@@ -111,32 +121,48 @@ pub spec fn has_clearance(water: Water, barrel: Barrel) -> Bool {
   }
 }
 
-// Whether there's an inch to spare between a barrel and each of the first `count` in the list.
-pub spec fn has_room(barrel: Barrel, barrels: [Barrel], count: Int) -> Bool {
-  require 0 <= count <= barrels.size
+// Whether a barrel has an inch to move into, once those ahead of it have made their own moves. A
+// keg bursts only as a tick ends, so it's in the way until then.
+pub spec fn has_room(before: [Barrel], after: [Barrel], index: Int) -> Bool {
+  require 0 <= index < before.size and after.size == before.size
 
-  every i in 0..count {
-    ahead = barrels[i]
-    if ahead.is_in_crypt() {
-      (ahead.x - barrel.x) * 2 > ahead.kind.length + barrel.kind.length
-    }
+  every ahead in 0..index {
+    before[ahead].is_burst()
+      or after[ahead].is_delivered()
+      or (after[ahead].x - before[index].x) * 2
+        > before[ahead].kind.length + before[index].kind.length
   }
+}
+
+spec fn has_drifted(water: Water, before: [Barrel], after: [Barrel], index: Int) -> Bool {
+  require 0 <= index < before.size and after.size == before.size
+
+  barrel = before[index]
+  is_free = barrel.is_in_crypt() and has_room(before, after, index) and has_clearance(water, barrel)
+  after[index].x == if is_free { barrel.x + 1 } else { barrel.x }
 }
 
 // Moves each barrel that's free an inch toward the door.
 pub fn drift(water: Water, edit barrels: List<Barrel>) {
   proved require are_in_line(barrels)
   claim barrels.size == old barrels.size and are_in_line(barrels)
-
-  // A barrel moves exactly when it has clearance and no other barrel is in its way.
   claim every i, barrel in old barrels {
-    is_free = barrel.is_in_crypt() and has_room(barrel, barrels, i) and has_clearance(water, barrel)
-    barrels[i].kind == barrel.kind
-      and barrels[i].strain == barrel.strain
-      and barrels[i].x == if is_free { barrel.x + 1 } else { barrel.x }
+    barrels[i].kind == barrel.kind and barrels[i].strain == barrel.strain
   }
 
+  // A barrel moves exactly when it has clearance and no other barrel is in its way.
+  claim every i in 0..barrels.size { has_drifted(water, old barrels, barrels, i) }
+
   for i in 0..barrels.size {
+    invariant barrels.size == old barrels.size
+    invariant every j, barrel in old barrels {
+      barrels[j].kind == barrel.kind and barrels[j].strain == barrel.strain
+    }
+
+    invariant every waiting in i..barrels.size { barrels[waiting] == (old barrels)[waiting] }
+    invariant are_in_line(barrels)
+    invariant every done in 0..i { has_drifted(water, old barrels, barrels, done) }
+
     if motion(water, barrels, i) == :drifting { barrels[i].x += 1 }
   }
 }

@@ -159,7 +159,7 @@ pub fn Game.tick(edit self, is_sluice_open: Bool) {
   // Until the game is over, every barrel that has room and clearance does move.
   claim every i, barrel in old @barrels {
     is_free =
-      barrel.is_in_crypt() and has_room(barrel, @barrels, i) and has_clearance(@water, barrel)
+      barrel.is_in_crypt() and has_room(old @barrels, @barrels, i) and has_clearance(@water, barrel)
     if is_free and not old @is_over() { @barrels[i].x == barrel.x + 1 }
   }
 
