@@ -87,3 +87,37 @@ test "the warning stops when the keg is free, or has burst" {
   expect run(edit game, 2, false) == "The first wall is clear. Keep the water in its green band."
   expect run(edit held, 2, true) == "The second wall is clear. Keep the water in its green band."
 }
+
+// This works each wall's band out afresh, from the barrels' measures.
+fn check_advice(game: Game) {
+  said = advise(game)
+  left = game.barrels.filter(it => it.is_in_crypt())
+  for i, wall in game.water.crypt.walls {
+    waiting = left.filter(it => it.x - it.kind.length / 2 < wall.x() + 14)
+    kind = waiting.max_by(it => it.x)?.kind else :plain
+    (keel, top) = (game.water.levels[i] - kind.draft, game.water.levels[i] + kind.freeboard)
+    if said.starts_with("Too shallow for the {ordinal(i)}") { expect keel <= wall.top }
+    if said.starts_with("Too high for the {ordinal(i)}") { expect top >= wall.arch }
+    if said.starts_with("The {ordinal(i)} wall") { expect keel > wall.top and top < wall.arch }
+    if said.starts_with("Every wall") { expect waiting.is_empty() }
+  }
+
+  is_any_aground = left.any(it => barrels.level_at(game.water, it.x) <= it.kind.draft)
+  if said.contains("the door") { expect said.contains("aground") == is_any_aground }
+}
+
+test "the advice is true however a deep crypt is played" (turns: List<u8>) {
+  for level in levels.all[8..] {
+    var game = Game(level), monk = cellarer.Cellarer()
+    for turn, ticks in turns {
+      for _ in 0..ticks { game.tick(turn % 2 == 0) }
+      check_advice(game)
+    }
+
+    // The cellarer carries on, so that some games get as far as the door.
+    for _ in 0..60 {
+      for _ in 0..50 { monk.play_tick(edit game) }
+      check_advice(game)
+    }
+  }
+}
