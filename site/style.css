@@ -185,7 +185,7 @@ dialog.verdict::backdrop {
 
 .toolbar { display: flex; }
 
-dialog.help { width: 34rem; }
+dialog.help { width: 46rem; }
 
 .help ul {
   padding: 0;
