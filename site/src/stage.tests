@@ -320,8 +320,11 @@ test "each kind keeps its looks on the cart" {
   set_time_limit(120s)
   tab = open_cooperage()
   play(tab, [5s, 4s, 4s, 9s])
-  places = [(914.0, 107.0), (948.0, 114.0), (971.0, 114.0), (1005.0, 107.0), (926.0, 79.0)]
+  places = [(914.0, 107.0), (948.0, 114.0), (977.5, 115.0), (1005.0, 107.0), (926.0, 79.0)]
   expect places.map(((x, y)) => kind_at(tab, x, y)) == cooperage_cargo
+
+  // The second keg was cracked on the way, and its cracks meet in its middle.
+  expect paint_at(tab, 971.0, 114.0).g < 85
 }
 
 fn has_band(tab: BrowserTab, x: F64, lowest: Int, highest: Int) -> Bool {
