@@ -31,7 +31,10 @@ pub fn draw(pen: Pen, game: Game, scene: Scene) {
 
 pub fn trace_outlines(pen: Pen, game: Game, scene: Scene) {
   pen.begin_path()
-  at_each_barrel(pen, game, scene, barrel => at_size_of(pen, barrel.kind, () => trace_outline(pen)))
+  at_each_barrel(pen, game, scene, barrel => {
+    stretch(pen, barrel.kind)
+    trace_outline(pen)
+  })
 }
 
 fn at_each_barrel(pen: Pen, game: Game, scene: Scene, paint: fn(Barrel)) {
@@ -49,22 +52,18 @@ fn at_each_barrel(pen: Pen, game: Game, scene: Scene, paint: fn(Barrel)) {
 
 pub fn middle_y(kind: Kind, keel: Int) -> F64 { frame.y(keel) - F64(kind.height()) / 2.0 }
 
-fn at_size_of(pen: Pen, kind: Kind, paint: fn()) {
-  pen.save()
+fn stretch(pen: Pen, kind: Kind) {
   pen.scale(
     F64(kind.length) / F64(Kind.plain.length),
     F64(kind.height()) / F64(Kind.plain.height()),
   )
-  paint()
-  pen.restore()
 }
 
-// Draws a barrel on its side, around the origin.
+// Draws a barrel on its side, around the origin. It leaves the pen stretched.
 pub fn draw_one(pen: Pen, barrel: Barrel) {
-  at_size_of(pen, barrel.kind, () => {
-    draw_cask(pen, barrel.kind)
-    if barrel.strain > 0 { draw_cracks(pen, F64(barrel.strain) / F64(bursting_strain)) }
-  })
+  stretch(pen, barrel.kind)
+  draw_cask(pen, barrel.kind)
+  if barrel.strain > 0 { draw_cracks(pen, F64(barrel.strain) / F64(bursting_strain)) }
 }
 
 fn draw_cask(pen: Pen, kind: Kind) {
