@@ -17,6 +17,8 @@ pub type Cellarer { pub readonly is_holding: Bool = false, ticks: Int = 0 }
 pub fn Cellarer.new() -> Cellarer { Cellarer {} }
 
 pub fn Cellarer.play_tick(edit self, edit game: Game) {
+  claim game.has_flushed == old game.has_flushed
+
   if @ticks % reaction_ticks == 0 { @is_holding = wants_water(game) }
   @ticks += 1
   game.tick(@is_holding)

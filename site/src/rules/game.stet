@@ -1,5 +1,5 @@
-// A game in one crypt. It advances in fixed ticks, and its only input is whether the sluice is
-// open.
+// A game in one crypt. It advances in fixed ticks, whose only input is whether the sluice is
+// open. Once in a game, the grates can be flushed between two of them.
 import ./barrels { Barrel, Kind, Motion, Passage, are_in_line, has_clearance, has_room, is_pinned }
 import ./crypt { Crypt, Wall, bays, brim, door_x, wall_thickness }
 import ./water { Buckets, Water }
@@ -9,6 +9,8 @@ pub const ticks_per_second = 60
 // These are in buckets a tick. Every grate drains at the same rate.
 const sluice_rate = 8
 const grate_rate = 1
+
+const flush_inches = 12
 
 pub data Level { name: Text, hint: Text, crypt: Crypt, cistern: Buckets, barrels: List<Barrel> }
   where are_in_line(barrels) and barrels.all(it => it.strain == 0)
@@ -21,6 +23,7 @@ pub type Game {
   // would move more water than a steady hand.
   sluice_lead: Int = 0,
   grate_leads: List<Int>,
+  pub readonly has_flushed: Bool = false,
 }
   claim are_in_line(@barrels)
   // Only a keg is ever harmed, and one that has burst is never counted as delivered.
@@ -35,7 +38,7 @@ pub fn Game.new(level: Level) -> Game {
   claim never panics
   claim result.water.total == level.cistern and result.water.cistern == level.cistern
   claim result.water.crypt == level.crypt and result.barrels == level.barrels
-  claim result.water.levels.all(inches => inches == 0)
+  claim result.water.levels.all(inches => inches == 0) and not result.has_flushed
 
   Game {
     water: Water(level.crypt, level.cistern),
@@ -97,6 +100,7 @@ pub fn Game.tick(edit self, is_sluice_open: Bool) {
   claim never panics
   claim terminates
   claim @water.total == old @water.total and @water.crypt == old @water.crypt
+  claim @has_flushed == old @has_flushed
 
   // Nothing happens once the cistern is empty, and a game with no barrels left keeps its water.
   claim if old @is_over() { identical(self, old self) }
@@ -198,6 +202,37 @@ pub fn Game.tick(edit self, is_sluice_open: Bool) {
 
   barrels.drift(@water, edit @barrels)
   barrels.strain_kegs(@water, edit @barrels)
+}
+
+pub fn Game.can_flush(self) -> Bool { not @has_flushed and not @is_over() }
+
+pub fn Game.flush(edit self) {
+  claim never panics
+  claim terminates
+
+  // A game has one flush, which is used up even in a dry crypt, and can't be had after the end.
+  claim if old @has_flushed or old @is_over() {
+    identical(self, old self)
+  } else {
+    @has_flushed and every i, level in old @water.levels { @water.levels[i] == max(level - 12, 0) }
+  }
+
+  // What leaves the crypt goes to the drain, and the cistern neither pays for it nor gains.
+  claim @water.cistern == old @water.cistern and @water.drain >= old @water.drain
+  claim @water.total == old @water.total and @water.crypt == old @water.crypt
+
+  // It takes no time, so the barrels, the sluice and the grates are all just where they were.
+  claim identical(self, Game { ..old self, water: @water, has_flushed: @has_flushed })
+
+  // It never ends a game, or pins a keg that was safe.
+  claim @is_over() == old @is_over()
+  claim every barrel in @barrels {
+    is_pinned(old @water, barrel) or not is_pinned(@water, barrel)
+  }
+
+  if not @can_flush() { return }
+  @water.lower(flush_inches)
+  @has_flushed = true
 }
 
 spec fn are_grates_wet(water: Water) -> Bool {

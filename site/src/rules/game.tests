@@ -157,3 +157,41 @@ test "two kegs can burst under one arch at once, and then block nothing and have
   run(edit game, 60, false)
   expect game.bursts() == 2 and game.barrels[2].x == 454 and game.band_kind(wall) == :tun
 }
+
+test "a flush takes twelve inches from every chamber, or all that it has, even with no grate" {
+  var game = three_chambers([0])
+  run(edit game, 45, true)
+  expect game.water.levels == [30, 30, 5]
+  game.flush()
+  expect game.water.levels == [18, 18, 0] and game.water.drain == 48 + 72 + 60
+}
+
+test "a game has one flush, which is used up even in a dry crypt" {
+  var game = one_wall(100)
+  game.flush()
+  run(edit game, 30, true)
+  game.flush()
+  expect game.water.levels == [24, 0] and game.water.drain == 0
+}
+
+test "a game that's over can't be flushed" {
+  var game = one_wall(100)
+  run(edit game, 750, true)
+  ended = game
+  game.flush()
+  expect game == ended
+}
+
+test "the sluice and the grates carry on from a flush just where they were" {
+  var steady = one_wall(100)
+  run(edit steady, 200 + each(0..3), true)
+  run(edit steady, each(1..5), false)
+  var flushed = copy steady
+  flushed.flush()
+  for tick in 0..90 {
+    steady.tick(tick % 3 == 0)
+    flushed.tick(tick % 3 == 0)
+    expect flushed.water.cistern == steady.water.cistern
+    expect flushed.water.drain == steady.water.drain + 12 * 22
+  }
+}

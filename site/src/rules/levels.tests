@@ -136,3 +136,37 @@ test "a keg can burst after the sluice is shut, and the barrels behind it go on"
   expect run_until(edit game, false, it => it.is_over()) == 1266 - 15 * 60
   expect figures(game) == [664, 2134, 2202] and game.delivered() == 4
 }
+
+test "a flush frees a keg that's a little too high, and its strain stops where it was" {
+  var game = in_cooperage([5])
+  before = copy game.barrels
+  expect game.water.levels == [110, 110, 110]
+  game.flush()
+  expect game.water.levels == [98, 98, 98] and game.barrels == before and places(game)[2] == 500
+  for _ in 0..120 { game.tick(false) }
+  expect strains(game) == [0, 0, 25, 0, 0] and figures(game) == [2580, 1764, 656]
+}
+
+test "a flush doesn't save a keg that's far too high" {
+  var game = in_cooperage([6])
+  expect game.water.levels == [131, 131, 131]
+  game.flush()
+  expect game.water.levels == [119, 119, 119]
+  expect run_until(edit game, false, it => it.barrels[2].is_burst()) == 395 - 6 * 60
+}
+
+test "a flush leaves a shallow crypt dry" {
+  var game = in_cooperage([1, 4])
+  expect game.water.levels == [6, 0, 0] and figures(game) == [4520, 60, 420]
+  game.flush()
+  expect game.water.levels == [0, 0, 0] and figures(game) == [4520, 0, 480]
+}
+
+test "a flush lowers The Undercroft's chambers alike, whether they're joined or apart" {
+  (seconds, before, after) = each((3, [66, 66], [54, 54]), (2, [60, 28], [48, 16]))
+  var game = Game(all[0])
+  for _ in 0..seconds * 60 { game.tick(true) }
+  expect game.water.levels.map(it => Int(it)) == before
+  game.flush()
+  expect game.water.levels.map(it => Int(it)) == after
+}

@@ -164,6 +164,18 @@ pub fn Water.sink(edit self, chamber: Int) -> Int {
   drained
 }
 
+// Lets this many inches out of every chamber at once, or all that it has.
+pub fn Water.lower(edit self, inches: Height) {
+  claim @crypt == old @crypt and @total == old @total and @cistern == old @cistern
+  claim every i, level in old @levels { @levels[i] == max(level - inches, 0) }
+
+  for chamber in 0..@levels.size {
+    fall = min(inches, @levels[chamber])
+    @levels[chamber] -= fall
+    @drain += fall * @crypt.width(chamber)
+  }
+}
+
 fn shift(crypt: Crypt, edit levels: List<Height>, pool: Pool, inches: Int) {
   proved require 0 <= pool.first <= pool.last < levels.size and levels.size == crypt.chamber_count()
   proved require inches == 1 or inches == -1

@@ -63,7 +63,7 @@ test "the cistern's last buckets aren't wasted if they make exactly an inch" {
   expect water.levels == [3, 0, 0] and water.drain == 0
 }
 
-type Move = pour(inches: u8) | sink(chamber: u8, inches: u8)
+type Move = pour(inches: u8) | sink(chamber: u8, inches: u8) | lower(Height)
 
 test "any moves keep the total, and leave no water heaped over a wall" (
   first_top: Height,
@@ -75,6 +75,7 @@ test "any moves keep the total, and leave no water heaped over a wall" (
     match move {
       :pour(inches) => for _ in 0..inches { _ = water.pour() }
       :sink(chamber, inches) => for _ in 0..inches { _ = water.sink(chamber % 3) }
+      :lower(inches) => water.lower(inches)
     }
 
     [a, b, c] = water.levels else panic("there are three chambers")
