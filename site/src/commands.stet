@@ -5,9 +5,10 @@ import widgets/shortcuts
 import ./session
 import ./sound
 
-type Command = pause | restart | watch | mute | help
+type Command = flush | pause | restart | watch | mute | help
 
 const keys: List<shortcuts.Command<Command>> = [
+  shortcuts.Command { id: Command.flush, label: "Flush the grates", keys: "down" },
   shortcuts.Command { id: Command.pause, label: "Pause or carry on", keys: "p" },
   shortcuts.Command { id: Command.restart, label: "Start over", keys: "r" },
   shortcuts.Command { id: Command.watch, label: "Watch the cellarer", keys: "w" },
@@ -29,11 +30,13 @@ pub fn press_key(event: KeyEvent) { run_shortcut(event, keys) }
 pub fn press_key_at_verdict(event: KeyEvent) { run_shortcut(event, verdict_keys) }
 
 fn run_shortcut(event: KeyEvent, choices: [shortcuts.Command<Command>]) {
-  if not event.repeat and @listener.press(event, choices) is some(command) { run(command) }
+  // The listener hears repeats too, or a ↓ that's held would scroll the page.
+  if @listener.press(event, choices) is some(command) and not event.repeat { run(command) }
 }
 
 fn run(command: Command) {
   match command {
+    :flush => session.flush()
     :pause => if session.phase == :paused { session.resume() } else { session.pause() }
     :restart => session.restart()
     :watch => session.watch_cellarer()

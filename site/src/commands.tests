@@ -70,6 +70,7 @@ test "keys don't play the game behind the help" {
   hold_for(tab, 1s)
   tab.press("?")
   tab.press("p")
+  tab.press("down")
   hold_for(tab, 1s)
   expect tab.count(role(:dialog)) == 1 and buckets(tab) == [5516, 484, 0, 6000]
 }
@@ -134,7 +135,7 @@ fn reach_verdict(is_cellarers: Bool) -> BrowserTab {
 }
 
 // A command that's added later has to say here what it does at a verdict.
-test "each shortcut does its job at either verdict, apart from the pause and the help" {
+test "each shortcut does its job at either verdict, apart from the flush, pause and help" {
   set_time_limit(120s)
   tab = reach_verdict(each(false, true))
   shortcut = keys[each(0..keys.size)]
@@ -146,7 +147,7 @@ test "each shortcut does its job at either verdict, apart from the pause and the
   tab.press(shortcut.keys)
   expect tab.texts(css("hgroup p")) == ["The Undercroft"]
   match shortcut.id {
-    :pause | :help => expect tab.screen() == before
+    :flush | :pause | :help => expect tab.screen() == before
     :restart => {
       expect tab.count(role(:dialog)) == 0 and tab.is_focused("Hold to flood")
       wait(1s)
@@ -166,4 +167,16 @@ test "each shortcut does its job at either verdict, apart from the pause and the
       expect tab.stored(:local, "muted") != "true" and tab.screen() == before
     }
   }
+}
+
+test "a ↓ that's held doesn't flush the next game, or scroll the page" {
+  tab = open_game()
+  tab.resize(320, 400)
+  tab.key_down("down")
+  hold_for(tab, 1s)
+  top = tab.bounding_box(css("main")).y
+  for _ in 0..3 { tab.key_repeat("down") }
+  expect buckets(tab) == [5516, 484, 0, 6000]
+  wait(1s)
+  expect tab.bounding_box(css("main")).y == top
 }

@@ -30,6 +30,7 @@ var demonstrator: Cellarer? = none
 pub live is_watching = @demonstrator is not none
 live is_open = @demonstrator?.is_holding else @sluice.is_open()
 pub live is_flooding = @phase == :playing and @is_open
+pub live can_flush = @phase == :playing and not @is_watching and @game.can_flush()
 
 // The game is always in the crypt that's drawn, and under whose name its score is kept.
 tested claim @game.water.crypt == @level.crypt and @game.water.total == @level.cistern
@@ -39,6 +40,9 @@ tested claim @game.is_over() == (@phase == :ending or @phase == :over)
 
 // No press is left on the sluice of a game that's waiting, or of the cellarer's.
 tested claim if @phase == :ready or @phase == :paused or @is_watching { not @sluice.is_open() }
+
+// A game that's yet to start has its flush, and the cellarer's keeps it.
+tested claim if @phase == :ready or @is_watching { not @game.has_flushed }
 
 // Tonight's crypt follows the last of the abbey's, and nothing follows that.
 pub live next_level: Level? = {
@@ -74,6 +78,10 @@ pub fn hold(grip: Grip) {
 pub fn release(grip: Grip) { @sluice.release(grip) }
 
 pub fn release_keys() { @sluice.release_keys() }
+
+pub fn flush() {
+  if @can_flush { @game.flush() }
+}
 
 pub fn pause() {
   @sluice = Sluice()

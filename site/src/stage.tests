@@ -393,3 +393,15 @@ test "a burst leaves splinters, which reduced motion stills, and then only a cro
   wait(200ms)
   expect not is_crossed_out(tab, 971.5)
 }
+
+test "a flush shows at once in each chamber" {
+  tab = open_game()
+  hold_for(tab, 2s)
+  tab.press("down")
+  tab.press("p")
+  wait(200ms)
+
+  // They were 60 and 28 deep, and are now 48 and 16.
+  expect is_water(tab, 200.0, 496.0) and not is_water(tab, 200.0, 488.0)
+  expect is_water(tab, 800.0, 528.0) and not is_water(tab, 800.0, 520.0)
+}
