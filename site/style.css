@@ -132,6 +132,12 @@ main > footer {
   min-height: 66px;
 }
 
+.levers {
+  display: grid;
+  grid-template-columns: auto 1fr;
+  gap: 8px;
+}
+
 button.big {
   width: 15rem;
   height: 58px;
@@ -209,6 +215,9 @@ dialog.help { width: 46rem; }
   button.big { width: 11rem; }
 }
 
+/* The figures share their row with both buttons. */
+@media (orientation: landscape) { main > footer { --figure-size: min(1.35rem, 2.4vw); } }
+
 @media (max-width: 460px) { main { --second-row: 24px; } }
 
 @media (max-width: 760px) and (orientation: landscape) {
@@ -228,7 +237,7 @@ dialog.help { width: 46rem; }
   main > header { flex-wrap: wrap; column-gap: 0; }
   main > header nav { order: 1; width: 100%; }
   main > footer { grid-template-columns: minmax(0, 1fr); }
-  main > footer > :is(.handle, .big) { order: 1; }
+  .levers { order: 1; }
   button.big { width: 100%; height: 104px; }
   .toolbar button { width: 34px; min-width: 0; padding: 0; }
   .stage { margin-inline: -12px; border-radius: 0; }
@@ -243,7 +252,7 @@ dialog.help { width: 46rem; }
   h1 { font-size: 0.95rem; }
   hgroup p, .caption { font-size: 0.85rem; }
   main > footer { grid-template-columns: 3fr 2fr; gap: 6px; --figure-size: 0.8rem; }
-  main > footer > :is(.handle, .big) { grid-column: 1 / -1; }
+  .levers { grid-column: 1 / -1; }
   button.big { height: 64px; }
   .turn-hint { display: none; }
 }
@@ -263,7 +272,7 @@ dialog.help { width: 46rem; }
   main > header { white-space: nowrap; }
   main > header, .caption { grid-column: 1 / -1; }
   main > footer { grid-area: 2 / 2; grid-template-columns: minmax(0, 1fr); --figure-size: 0.85rem; }
-  main > footer > :is(.handle, .big) { order: 1; }
-  button.big { width: 100%; height: 100px; }
+  .levers { order: 1; }
+  button.big { width: 100%; height: 100px; white-space: normal; }
   .toolbar button { width: 34px; min-width: 0; padding: 0; }
 }

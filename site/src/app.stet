@@ -1,6 +1,7 @@
 import widgets/tooltips
 import ./commands { Toolbar }
 import ./controls { SluiceButton }
+import ./flush { FlushButton }
 import ./picker { Picker }
 import ./rules/advice { advise }
 import ./rules/scores { Score }
@@ -43,11 +44,14 @@ view Page() {
     <p class="caption" role="status">{@caption}</p>
     <footer>
       <Buckets/>
-      if session.phase == :over {
-        <button class="big" on.click={session.restart()}>"Play again"</button>
-      } else {
-        <SluiceButton/>
-      }
+      <div class="levers">
+        <FlushButton/>
+        if session.phase == :over {
+          <button class="big" on.click={session.restart()}>"Play again"</button>
+        } else {
+          <SluiceButton/>
+        }
+      </div>
       <Deliveries/>
     </footer>
     <p class="turn-hint muted">"Turn your screen sideways for a larger crypt."</p>

@@ -80,7 +80,11 @@ pub fn release(grip: Grip) { @sluice.release(grip) }
 pub fn release_keys() { @sluice.release_keys() }
 
 pub fn flush() {
-  if @can_flush { @game.flush() }
+  if not @can_flush { return }
+  @game.flush()
+
+  // The flush's button is disabled now, and would swallow keys if it kept the focus.
+  Window.focus("sluice")
 }
 
 pub fn pause() {
