@@ -191,7 +191,7 @@ dialog.verdict::backdrop {
 
 .toolbar { display: flex; }
 
-dialog.help { width: 46rem; }
+dialog.help { width: 48rem; }
 
 .help ul {
   padding: 0;

@@ -79,9 +79,13 @@ view Help() {
   <dialog.Dialog class="help" aria-labelledby="help" on.close={@shows_help = false}>
     <h2 id="help" tabindex="-1" autofocus>"Float the cider to the door"</h2>
     <p>
-      "Hold the button, the picture, Space or ↑ to let water in. It fills each chamber and spills "
-      "into the next. Let go, and it drains away for good. The game ends when the cistern is empty, "
-      "or no barrels are left."
+      "Hold the big button, the picture, Space or ↑ to let water in. It fills each chamber and "
+      "spills into the next. Let go, and it drains away for good. The game ends when the cistern is "
+      "empty, or no barrels are left."
+    </p>
+    <p>
+      "Too high? Once in each game, ↓ or “Flush the grates” drops every chamber by twelve inches at "
+      "once. It works only while your game is running, and costs no stars."
     </p>
     <ul>
       <li><span class="too-shallow">"▲"</span>"Too shallow: a barrel would strike the wall."</li>

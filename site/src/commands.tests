@@ -56,6 +56,13 @@ test "the help explains tuns and kegs, and can be read and closed on a small pho
   expect tab.count(role(:dialog)) == 0
 }
 
+test "the help explains the flush, and lists its key" {
+  tab = open_game()
+  tab.press("?")
+  expect ["Once in each game, ↓", "twelve inches"].all(words => tab.has_text(role(:dialog), words))
+  expect tab.texts(css("dialog dt")).has("Flush the grates")
+}
+
 test "the sound stays off after a reload" {
   tab = open_game()
   tab.click("Turn the sound off")
