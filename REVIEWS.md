@@ -1,5 +1,66 @@
 # Reviews
 
+## 2027-01-08, at 8359124, a second look
+
+I looked where the review below didn't, and found two small bugs in the page, and none in the rules.
+The page was tried as built, in Chromium. The code hasn't changed, so the bug below is still open.
+
+### Bug: in high contrast, a game that earned no stars shows three
+
+- **Input.** Turn on forced colors, as Windows' contrast themes do. I used Chromium's emulation of
+  `forced-colors: active`, in light and in dark. With no records, choose The Low Arch, and hold Space
+  to the end.
+- **Right answer.** No star is shown as earned. README.md says "You earn a star for each third of the
+  barrels", and none was delivered.
+- **What it did.** The verdict showed three solid, bright stars over "A dry supper" and "0 of 4
+  barrels delivered". A one-star game in The Undercroft showed three too. Crypts that had never been
+  played showed three on their buttons, so a player can't see which are left to clear. The saved
+  records and the labels for screen readers are right.
+
+### Bug: the keypad's ↑ can leave the sluice open until the cistern is empty
+
+- **Input.** In The Undercroft, hold the keypad's ↑ for a second, and let it go once it has become an
+  8 again. With Num Lock on, that's holding Shift and 8, and letting go of Shift first. I sent those
+  events through DevTools, and had no real keypad: a keydown of `ArrowUp` and a keyup of `8`, both
+  with the code `Numpad8`.
+- **Right answer.** The sluice shuts, since no key is down. SPEC.md says "release to drain it", and
+  README.md says that six ticks after the last press "it's open just while something still holds it".
+- **What it did.** It went on flooding. A tap of Space and a click on the big button didn't shut it,
+  and the game was lost, at 0, 5,280 and 720, with 1 of 3 barrels delivered. Another tap of ↑, or a
+  pause, does shut it. The keypad's ↑ is fine if it's still ↑ when it's let go.
+
+### For the owner to decide
+
+- **Should every failed save be announced?** With full storage, I finished a game, and dismissed
+  "Your changes couldn't be saved on this device." The next game earned three stars and "That's a new
+  best." with no notice, and a reload lost it.
+- **Should that notice keep clear of the buttons?** Until it's dismissed, it stays through later
+  games and takes the presses. It covers all of "Hold to flood" and nearly all of the flush at 320 by
+  480, and four fifths of each at 1280 by 720 and 1440 by 900. Space and the picture still work.
+- **Should P, R, W and M work in other alphabets?** With the letters that a Russian keyboard sends,
+  those four keys do nothing, and nor does P in Greek or Hebrew. Their buttons still work.
+- **Should a second finger be able to pause?** While one holds the sluice, a tap on Pause does
+  nothing, though a tap on the flush works.
+
+### What I tried that was right
+
+- 2,700 random steps of overlapping keys, mouse presses, Tab, dialogs and changes of crypt, with 35
+  verdicts. The buckets always added up, no record got worse, the sluice shut whenever everything was
+  let go, Space always opened it again, and the console had no errors.
+- The caption at every tick of 600 random games with a flush, in the twelve crypts and 300 nightly
+  ones. What it said of the walls and the door was always true.
+- The 3,650 nights from 2031-01-05. Each can be cleared with water to spare, and none by just holding.
+- A game in tonight's crypt that runs past midnight on New Year's Eve, which is saved under its own
+  date. Four time zones from UTC−11 to UTC+14, with Thai, Persian, Arabic and German settings.
+- Storage that's forbidden, where the game plays on and keeps its records for the visit. Storage
+  that's full and then freed, where the next save also keeps the record that had failed.
+- Keeping the mouse or a finger down until the verdict opens, and turning the phone in mid-hold. A
+  finger that's lifted over "Next crypt" doesn't press it in the touch emulation that recognizes long
+  presses. One sent by `Input.dispatchTouchEvent` does, which I didn't count.
+- A verdict with a burst keg and a new best, and the help, in ten sizes of window from 320 by 480.
+  Each fits or scrolls, and the flush's button stays put as the caption changes.
+- Caps Lock, the keypad's ↓, and the cart with the last crypt's ten barrels on it.
+
 ## 2027-01-08, at 3030b77, after the flush
 
 I found one small bug. The page was tried as built, in Chromium, and not on a real phone.
