@@ -405,3 +405,17 @@ test "a flush shows at once in each chamber" {
   expect is_water(tab, 200.0, 496.0) and not is_water(tab, 200.0, 488.0)
   expect is_water(tab, 800.0, 528.0) and not is_water(tab, 800.0, 520.0)
 }
+
+test "a flush leaves the water that a wall holds back, in the picture and in the figures" {
+  tab = open_game()
+  tab.click("The Night Stair, 0 stars")
+  hold_for(tab, 3s)
+  tab.press("down")
+  tab.press("p")
+  wait(200ms)
+
+  // The second and third chambers were both 80 deep, and are now 68 and 80.
+  expect buckets(tab) == [5560, 1296, 144, 7000]
+  expect is_water(tab, 560.0, 476.0) and not is_water(tab, 560.0, 468.0)
+  expect is_water(tab, 800.0, 464.0) and not is_water(tab, 800.0, 456.0)
+}

@@ -61,9 +61,11 @@ test "each of them has more walls and barrels than the one before it, and a tigh
 
 const cooperage = all[8]
 
+fn in_cooperage(seconds: [Int]) -> Game { played(cooperage, seconds) }
+
 // Holds and waits in turn, for these numbers of seconds.
-fn in_cooperage(seconds: [Int]) -> Game {
-  var game = Game(cooperage)
+fn played(level: Level, seconds: [Int]) -> Game {
+  var game = Game(level)
   for turn, length in seconds {
     for _ in 0..length * 60 { game.tick(turn % 2 == 0) }
   }
@@ -169,4 +171,38 @@ test "a flush lowers The Undercroft's chambers alike, whether they're joined or 
   expect game.water.levels.map(it => Int(it)) == before
   game.flush()
   expect game.water.levels.map(it => Int(it)) == after
+}
+
+const night_stair = all[2]
+const needles_eye = all[6]
+
+fn depths(game: Game) -> List<Int> { game.water.levels.map(it => Int(it)) }
+
+fn flushed(take game: Game) -> Game {
+  game.flush()
+  game
+}
+
+test "a flush leaves The Night Stair's third chamber alone while it tops neither wall" {
+  game = played(night_stair, [3])
+  expect depths(game) == [80, 80, 80, 0] and depths(flushed(game)) == [68, 68, 80, 0]
+  expect figures(flushed(game)) == [5560, 1296, 144]
+}
+
+test "a flush lowers The Night Stair's third chamber by twelve inches, or to its lower wall" {
+  deep = played(night_stair, [4])
+  expect depths(deep) == [107, 107, 107, 0] and depths(flushed(deep)) == [95, 95, 95, 0]
+  expect figures(flushed(deep)) == [5074, 1710, 216]
+  ebbed = played(night_stair, [4, 3])
+  expect depths(ebbed) == [87, 87, 87, 0] and depths(flushed(ebbed)) == [75, 75, 80, 0]
+  expect figures(flushed(ebbed)) == [5074, 1380, 546]
+}
+
+test "a flush lowers The Needle's Eye's second chamber only once that tops a wall" {
+  apart = played(needles_eye, [1])
+  expect depths(apart)[..2] == [55, 30] and depths(flushed(apart))[..2] == [43, 30]
+  expect figures(flushed(apart)) == [11_520, 408, 72]
+  joined = played(needles_eye, [2])
+  expect depths(joined)[..2] == [88, 88] and depths(flushed(joined))[..2] == [76, 76]
+  expect figures(flushed(joined)) == [11_032, 836, 132]
 }
