@@ -141,10 +141,7 @@ pub fn Game.tick(edit self, is_sluice_open: Bool) {
     }
   }
 
-  // Water leaves only through a grate, and only over the walls that it tops.
-  claim every i, level in old @water.levels {
-    if @water.levels[i] < level { can_drain_to(@water.crypt, i, @water.levels[i]) }
-  }
+  claim falls_only_by_grates(old @water, @water)
 
   // Water reaches a chamber only once it's at the top of every wall on the way from the sluice.
   claim every i, level in old @water.levels {
@@ -211,10 +208,26 @@ pub fn Game.flush(edit self) {
   claim terminates
 
   // A game has one flush, which is used up even in a dry crypt, and can't be had after the end.
-  claim if old @has_flushed or old @is_over() {
-    identical(self, old self)
-  } else {
-    @has_flushed and every i, level in old @water.levels { @water.levels[i] == max(level - 12, 0) }
+  spec is_refused = old @has_flushed or old @is_over()
+  claim if is_refused { identical(self, old self) } else { @has_flushed }
+
+  // A chamber with a grate falls twelve inches, or to dry.
+  claim is_refused or every chamber in @water.crypt.grates {
+    @water.levels[chamber] == max((old @water.levels)[chamber] - 12, 0)
+  }
+
+  // None falls further, and one stops short only where it has no lower way to a grate.
+  claim every i, level in old @water.levels { level - 12 <= @water.levels[i] <= level }
+  claim is_refused or every i, level in old @water.levels {
+    @water.levels[i] == max(level - 12, 0)
+      or not can_drain_to(@water.crypt, i, @water.levels[i] - 1)
+  }
+
+  // Walls hold water back, just as in a tick. What's cut off from every grate stays where it is.
+  claim falls_only_by_grates(old @water, @water)
+  claim every i, level in old @water.levels {
+    pool = (old @water).pool_around(i)
+    @water.levels[i] == level or any grate in @water.crypt.grates { pool.has(grate) }
   }
 
   // What leaves the crypt goes to the drain, and the cistern neither pays for it nor gains.
@@ -237,6 +250,14 @@ pub fn Game.flush(edit self) {
 
 spec fn are_grates_wet(water: Water) -> Bool {
   every chamber in water.crypt.grates { water.levels[chamber] > 0 }
+}
+
+// Water leaves only through a grate, and only over the walls that it tops. Whatever lowers the
+// water in a game has to claim this.
+spec fn falls_only_by_grates(before: Water, after: Water) -> Bool {
+  after.levels.size == before.levels.size and every i, level in before.levels {
+    if after.levels[i] < level { can_drain_to(after.crypt, i, after.levels[i]) }
+  }
 }
 
 // Whether this chamber has a grate, or a way to one with no wall that's higher than `level`.

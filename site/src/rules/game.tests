@@ -195,3 +195,39 @@ test "the sluice and the grates carry on from a flush just where they were" {
     expect flushed.water.drain == steady.water.drain + 12 * 22
   }
 }
+
+// A slow model of the flush: twelve times over, every pool that has a grate loses an inch.
+fn after_twelve_inches(water: Water) -> List<Int> {
+  var levels = water.levels.map(it => Int(it))
+  for _ in 0..12 {
+    var falls = List.filled_by(levels.size, chamber => water.crypt.grates.has(chamber))
+    for _ in water.crypt.walls {
+      for i, wall in water.crypt.walls {
+        if levels[i] > wall.top and (falls[i] or falls[i + 1]) { falls[i..i + 2].fill(true) }
+      }
+    }
+
+    for i, edit level in levels {
+      if falls[i] and level > 0 { level -= 1 }
+    }
+  }
+
+  levels
+}
+
+// These heights are close enough for one flush to uncover several walls.
+test "a flush takes just what would run to the grates, wherever the walls and the grates are" {
+  tops: List<crypt.Height> = [0, 8, 15, 20]
+  walls: List<Wall> = [4, 10, 15].map(at => Wall { at, top: tops[each(0..4)], arch: 30 })
+  for layout in 0..16 {
+    crypt = Crypt { walls, grates: [3, 0, 2, 1].filter(chamber => (layout >> chamber) % 2 == 1) }
+    var game = Game(Level { name: "Test", hint: "", crypt, cistern: 6000, barrels: [plain(100)] })
+    for tick in 0..300 {
+      game.tick(tick < 100)
+      if tick % 5 != 0 { continue }
+      var flushed = copy game
+      flushed.flush()
+      expect flushed.water.levels.map(it => Int(it)) == after_twelve_inches(game.water)
+    }
+  }
+}
