@@ -84,8 +84,9 @@ view Help() {
       "empty, or no barrels are left."
     </p>
     <p>
-      "Too high? Once in each game, ↓ or “Flush the grates” drops every chamber by twelve inches at "
-      "once. It works only while your game is running, and costs no stars."
+      "Too high? Once in each game, ↓ or “Flush the grates” drops the water by twelve inches at "
+      "once. A chamber with no grate falls only as far as its walls let water out to one. The flush "
+      "works only while your game is running, and costs no stars."
     </p>
     <ul>
       <li><span class="too-shallow">"▲"</span>"Too shallow: a barrel would strike the wall."</li>

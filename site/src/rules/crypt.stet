@@ -59,6 +59,54 @@ pub fn Crypt.chamber_at(self, x: Int) -> Int {
   @walls.find_where(wall => x < wall.x()) else @walls.size
 }
 
+// Whether this chamber has a grate, or a way to one with no wall that's higher than `level`.
+pub spec fn Crypt.can_drain_to(self, chamber: Int, level: Int) -> Bool {
+  any grate in @grates {
+    every i, wall in @walls { (chamber <= i) == (grate <= i) or wall.top <= level }
+  }
+}
+
+// Water can't drain from a chamber below this. It's 0 with a grate, and the brim if none has one.
+pub fn Crypt.lowest_way_out(self, chamber: Int) -> Height {
+  claim every level in 0..brim { @can_drain_to(chamber, level) == (result <= level) }
+
+  var lowest: Height = brim
+  for at, grate in @grates {
+    invariant every level in 0..brim {
+      (lowest <= level)
+        == any earlier in 0..at { @highest_wall_between(chamber, @grates[earlier]) <= level }
+    }
+
+    lowest = min(lowest, @highest_wall_between(chamber, grate))
+  }
+
+  lowest
+}
+
+fn Crypt.highest_wall_between(self, one: Int, other: Int) -> Height {
+  claim every i, wall in @walls { (one <= i) == (other <= i) or wall.top <= result }
+  claim result == 0 or any i, wall in @walls { (one <= i) != (other <= i) and wall.top == result }
+
+  var highest: Height = 0
+  for i, wall in @walls {
+    if min(one, other) <= i < max(one, other) { highest = max(highest, wall.top) }
+  }
+
+  highest
+}
+
+// Neighbors have the same way out, unless it's lower than the wall between them.
+pub proof fn ways_out_agree(crypt: Crypt, wall: Int) {
+  require 0 <= wall < crypt.walls.size
+
+  spec top = crypt.walls[wall].top
+  spec near = max(crypt.lowest_way_out(wall), top)
+  spec far = max(crypt.lowest_way_out(wall + 1), top)
+  claim near == far
+
+  prove crypt.can_drain_to(wall, min(near, far)) == crypt.can_drain_to(wall + 1, min(near, far))
+}
+
 // Counts a chamber's share of the first `count` bays of floor, one bay at a time.
 spec fn Crypt.bays_in(self, chamber: Int, count: Int) -> Int {
   require 0 <= count <= bays

@@ -219,8 +219,7 @@ pub fn Game.flush(edit self) {
   // None falls further, and one stops short only where it has no lower way to a grate.
   claim every i, level in old @water.levels { level - 12 <= @water.levels[i] <= level }
   claim is_refused or every i, level in old @water.levels {
-    @water.levels[i] == max(level - 12, 0)
-      or not can_drain_to(@water.crypt, i, @water.levels[i] - 1)
+    @water.levels[i] == max(level - 12, 0) or not @water.crypt.can_drain_to(i, @water.levels[i] - 1)
   }
 
   // Walls hold water back, just as in a tick. What's cut off from every grate stays where it is.
@@ -256,14 +255,7 @@ spec fn are_grates_wet(water: Water) -> Bool {
 // water in a game has to claim this.
 spec fn falls_only_by_grates(before: Water, after: Water) -> Bool {
   after.levels.size == before.levels.size and every i, level in before.levels {
-    if after.levels[i] < level { can_drain_to(after.crypt, i, after.levels[i]) }
-  }
-}
-
-// Whether this chamber has a grate, or a way to one with no wall that's higher than `level`.
-spec fn can_drain_to(crypt: Crypt, chamber: Int, level: Int) -> Bool {
-  any grate in crypt.grates {
-    every i, wall in crypt.walls { (chamber <= i) == (grate <= i) or wall.top <= level }
+    if after.levels[i] < level { after.crypt.can_drain_to(i, after.levels[i]) }
   }
 }
 

@@ -158,12 +158,22 @@ test "two kegs can burst under one arch at once, and then block nothing and have
   expect game.bursts() == 2 and game.barrels[2].x == 454 and game.band_kind(wall) == :tun
 }
 
-test "a flush takes twelve inches from every chamber, or all that it has, even with no grate" {
-  var game = three_chambers([0])
-  run(edit game, 45, true)
-  expect game.water.levels == [30, 30, 5]
+test "a flush takes twelve inches, or all that's there, from each chamber with a way to a grate" {
+  var open = three_chambers([0, 2]), walled = three_chambers([0])
+  run(edit open, 45, true)
+  run(edit walled, 45, true)
+  expect open.water.levels == [30, 30, 5] and walled.water.levels == [30, 30, 5]
+  open.flush()
+  walled.flush()
+  expect open.water.levels == [18, 18, 0] and open.water.drain == 48 + 72 + 60
+  expect walled.water.levels == [18, 18, 5] and walled.water.drain == 48 + 72
+}
+
+test "a flush is used up even if the walls hold all the water back" {
+  var game = three_chambers([2])
+  run(edit game, 20, true)
   game.flush()
-  expect game.water.levels == [18, 18, 0] and game.water.drain == 48 + 72 + 60
+  expect game.water.levels == [16, 16, 0] and game.water.drain == 0 and not game.can_flush()
 }
 
 test "a game has one flush, which is used up even in a dry crypt" {

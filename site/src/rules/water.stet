@@ -164,15 +164,23 @@ pub fn Water.sink(edit self, chamber: Int) -> Int {
   drained
 }
 
-// Lets this many inches out of every chamber at once, or all that it has.
+// Lets this many inches out through the grates at once, or as many as can get to one.
 pub fn Water.lower(edit self, inches: Height) {
   claim @crypt == old @crypt and @total == old @total and @cistern == old @cistern
-  claim every i, level in old @levels { @levels[i] == max(level - inches, 0) }
+  claim every i, level in old @levels {
+    @levels[i] == max(level - inches, min(level, @crypt.lowest_way_out(i)))
+  }
 
   for chamber in 0..@levels.size {
-    fall = min(inches, @levels[chamber])
+    fall = (@levels[chamber] - @crypt.lowest_way_out(chamber)).clamp(0, inches)
     @levels[chamber] -= fall
     @drain += fall * @crypt.width(chamber)
+  }
+
+  prove every i, wall in @crypt.walls {
+    max(@crypt.lowest_way_out(i), wall.top) == max(@crypt.lowest_way_out(i + 1), wall.top)
+  } by {
+    crypt.ways_out_agree(@crypt, i)
   }
 }
 
