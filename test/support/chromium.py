@@ -65,10 +65,17 @@ class Page:
         self.key_down(key)
         self.key_up(key)
 
-    def tap(self, selector):
+    def resize(self, width, height):
+        size = {"width": width, "height": height, "deviceScaleFactor": 1, "mobile": False}
+        self.call("Emulation.setDeviceMetricsOverride", **size)
+
+    def middle(self, selector):
         element = f"document.querySelector({json.dumps(selector)})"
         box = self.run(f"{element}.getBoundingClientRect().toJSON()")
-        middle = {"x": box["x"] + box["width"] / 2, "y": box["y"] + box["height"] / 2}
+        return {"x": box["x"] + box["width"] / 2, "y": box["y"] + box["height"] / 2}
+
+    def tap(self, selector):
+        middle = self.middle(selector)
         self.call("Input.dispatchTouchEvent", type="touchStart", touchPoints=[middle])
         self.call("Input.dispatchTouchEvent", type="touchEnd", touchPoints=[])
 

@@ -1,0 +1,45 @@
+#!/usr/bin/env python3
+"""Rests a finger on the page, in the touch emulation that recognizes a long press."""
+import contextlib
+
+from support.chromium import open_game
+from support.play import CLOCK, figures, is_flooding, is_paused, wait
+
+EARS = """
+  for (const name of ["contextmenu", "pointerup"]) {
+    addEventListener(name, event => { window[name] = event }, true)
+  }
+"""
+
+
+@contextlib.contextmanager
+def long_press(page, point):
+    """Keeps a finger there, from when the browser has taken it for a long press."""
+    touch = {"x": round(point["x"]), "y": round(point["y"]), "button": "left", "clickCount": 1}
+    page.run("window.contextmenu = window.pointerup = null")
+    page.call("Input.emulateTouchFromMouseEvent", type="mousePressed", **touch)
+    page.wait_until("contextmenu != null")
+    yield
+    page.call("Input.emulateTouchFromMouseEvent", type="mouseReleased", **touch)
+    page.wait_until("pointerup != null")
+
+
+def flush_once_and_carry_on(page):
+    page.key_down(" ")
+    wait(page, 3)
+    with long_press(page, page.middle("#flush")):
+        assert figures(page) == [4548, 1188, 264], figures(page)
+        wait(page, 1)
+        assert not is_paused(page), "the flush paused the game"
+        assert is_flooding(page) and figures(page) == [4064, 1672, 264], figures(page)
+
+    with long_press(page, page.middle("#flush:disabled")):
+        wait(page, 1)
+    assert not is_paused(page), "the disabled button paused the game"
+    assert is_flooding(page) and figures(page) == [3580, 2156, 264], figures(page)
+
+
+with open_game(CLOCK + EARS) as page:
+    page.resize(1280, 720)
+    page.call("Emulation.setEmitTouchEventsForMouse", enabled=True, configuration="mobile")
+    flush_once_and_carry_on(page)

@@ -1,0 +1,36 @@
+"""Plays by a clock that stands still between steps, so that a second is exactly sixty ticks."""
+
+CLOCK = """{
+  const waiting = new Map()
+  let now = 0, lastId = 0
+  window.requestAnimationFrame = callback => (waiting.set(++lastId, callback), lastId)
+  window.cancelAnimationFrame = id => waiting.delete(id)
+  window.showFrame = async ms => {
+    now += ms
+    const due = [...waiting.values()]
+    waiting.clear()
+    for (const callback of due) callback(now)
+    await new Promise(resolve => setTimeout(resolve))
+  }
+}"""
+
+
+def wait(page, seconds):
+    """The page has to have been opened with CLOCK."""
+    page.run("showFrame(0)")  # A game that has just begun counts from its first frame.
+    for _ in range(round(seconds * 5)):
+        page.run("showFrame(200)")
+
+
+def figures(page):
+    """Gives the buckets in the cistern, the crypt and the drain."""
+    texts = page.run("[...document.querySelectorAll('.buckets dd')].map(it => it.textContent)")
+    return [int(text.replace(",", "")) for text in texts[:3]]
+
+
+def is_flooding(page):
+    return page.run("document.querySelector('#sluice').ariaPressed") == "true"
+
+
+def is_paused(page):
+    return page.run("document.querySelector('.caption').textContent").startswith("Paused")
