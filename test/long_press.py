@@ -39,7 +39,50 @@ def flush_once_and_carry_on(page):
     assert is_flooding(page) and figures(page) == [3580, 2156, 264], figures(page)
 
 
+def begin_flooding(page):
+    page.run("document.querySelector('dialog .primary')?.click()")
+    page.run("document.querySelector('nav button').click()")
+    page.key_up(" ")
+    page.key_down(" ")
+    wait(page, 1)
+
+
+def carries_on(page):
+    cistern = figures(page)[0]
+    wait(page, 0.2)
+    return is_flooding(page) and figures(page)[0] < cistern < 6000
+
+
+def interrupt_no_more_than_a_click(page):
+    """Tries the picture and every button, so one that's added later is tried too."""
+    selector = "button, #crypt"
+    controls = f"document.querySelectorAll('{selector}')"
+    harmless, faults = 0, []
+    for index in range(page.run(f"{controls}.length")):
+        control = f"{controls}[{index}]"
+        begin_flooding(page)
+        page.run(f"{control}.click()")
+        if not carries_on(page):
+            continue
+
+        harmless += 1
+        begin_flooding(page)
+        with long_press(page, page.middle(selector, index)):
+            pass
+        if not carries_on(page):
+            faults.append(page.run(f"{control}.ariaLabel ?? {control}.textContent"))
+    assert harmless == 4 and not faults, (harmless, faults)
+
+
+def pause_for_a_menu_that_opens(page):
+    begin_flooding(page)
+    with long_press(page, page.middle("h1")):
+        assert not page.run("contextmenu.defaultPrevented") and is_paused(page)
+
+
 with open_game(CLOCK + EARS) as page:
     page.resize(1280, 720)
     page.call("Emulation.setEmitTouchEventsForMouse", enabled=True, configuration="mobile")
     flush_once_and_carry_on(page)
+    interrupt_no_more_than_a_click(page)
+    pause_for_a_menu_that_opens(page)

@@ -119,3 +119,12 @@ test "it fits beside the big button in windows of every shape, and is large enou
     expect tab.bounding_boxes(css("footer button")).all(it => min(it.width, it.height) >= 44.0)
   }
 }
+
+test "a right click on the button opens the browser's menu, which pauses and doesn't flush" {
+  tab = open_game()
+  tab.key_down("space")
+  wait(1s)
+  tab.right_click(button)
+  wait(1s)
+  expect tab.is_visible("Paused") and buckets(tab) == [5516, 484, 0, 6000]
+}

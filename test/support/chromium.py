@@ -69,8 +69,8 @@ class Page:
         size = {"width": width, "height": height, "deviceScaleFactor": 1, "mobile": False}
         self.call("Emulation.setDeviceMetricsOverride", **size)
 
-    def middle(self, selector):
-        element = f"document.querySelector({json.dumps(selector)})"
+    def middle(self, selector, index=0):
+        element = f"document.querySelectorAll({json.dumps(selector)})[{index}]"
         box = self.run(f"{element}.getBoundingClientRect().toJSON()")
         return {"x": box["x"] + box["width"] / 2, "y": box["y"] + box["height"] / 2}
 
