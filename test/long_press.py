@@ -80,9 +80,21 @@ def pause_for_a_menu_that_opens(page):
         assert not page.run("contextmenu.defaultPrevented") and is_paused(page)
 
 
+def flush_as_a_pen_lands(page):
+    """Chromium emulates no long press for a pen. A real one would be followed by no click."""
+    begin_flooding(page)
+    pen = {"pointerType": "pen", "button": "left", "clickCount": 1, **page.middle("#flush")}
+    page.call("Input.dispatchMouseEvent", type="mousePressed", **pen)
+    assert figures(page) == [5516, 352, 132], figures(page)
+    page.call("Input.dispatchMouseEvent", type="mouseReleased", **pen)
+    assert carries_on(page)
+
+
 with open_game(CLOCK + EARS) as page:
     page.resize(1280, 720)
     page.call("Emulation.setEmitTouchEventsForMouse", enabled=True, configuration="mobile")
     flush_once_and_carry_on(page)
     interrupt_no_more_than_a_click(page)
     pause_for_a_menu_that_opens(page)
+    page.call("Emulation.setEmitTouchEventsForMouse", enabled=False)
+    flush_as_a_pen_lands(page)

@@ -44,7 +44,7 @@ view Page() {
     <p class="caption" role="status">{@caption}</p>
     <footer>
       <Buckets/>
-      <div class="levers">
+      <div class="levers" on.contextmenu={controls.ignore_long_press(event)}>
         <FlushButton/>
         if session.phase == :over {
           <button class="big" on.click={session.restart()}>"Play again"</button>

@@ -2,6 +2,7 @@
 import icons { Icon }
 import widgets/dialog
 import widgets/shortcuts
+import ./controls
 import ./session
 import ./sound
 
@@ -61,7 +62,11 @@ pub view Toolbar() {
     </Tool>
     <Tool command={:restart} label="Start over"><Icon name={icons.rotate_ccw}/></Tool>
     <Tool command={:watch} label="Watch the cellarer"><Icon name={icons.eye}/></Tool>
-    <Tool command={:mute} label="Turn the sound {if sound.is_muted { "on" } else { "off" }}">
+    <Tool
+      command={:mute}
+      label="Turn the sound {if sound.is_muted { "on" } else { "off" }}"
+      on.contextmenu={controls.ignore_long_press(event)}
+    >
       <Icon name={if sound.is_muted { icons.volume_x } else { icons.volume_2 }}/>
     </Tool>
     <Tool command={:help} label="How to play"><Icon name={icons.circle_question_mark}/></Tool>

@@ -16,6 +16,11 @@ fn hold_key(event: KeyEvent) {
 
 pub fn release_key(event: KeyEvent) { session.release(:key(event.key)) }
 
+// A finger or a pen that rests on a control asks for the browser's menu, which pauses the game.
+pub fn ignore_long_press(event: PointerEvent) {
+  if event.touch or event.pen { event.prevent_default() }
+}
+
 // Pressing anywhere on this holds the sluice open.
 pub view Handle(children: view()) {
   <div

@@ -7,15 +7,15 @@ pub view FlushButton() {
     id="flush"
     disabled={not session.can_flush}
     on.click={session.flush()}
-    on.pointerdown={if event.touch { flush_by_finger(event) }}
+    on.pointerdown={if (event.touch or event.pen) and event.button == 0 { flush_on_landing(event) }}
   >
     <Icon name={icons.arrow_down}/>
     "Flush the grates"
   </button>
 }
 
-// A finger makes no click while another is holding the sluice, so it flushes as it lands.
-fn flush_by_finger(event: PointerEvent) {
+// A long press makes no click, and nor does a finger while another is holding the sluice.
+fn flush_on_landing(event: PointerEvent) {
   // Otherwise lifting it would take the focus back off the sluice.
   event.prevent_default()
   session.flush()
