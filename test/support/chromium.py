@@ -55,11 +55,11 @@ class Page:
     def wait_for_text(self, text):
         self.wait_until(f"document.body?.textContent.includes({json.dumps(text)})")
 
-    def key_down(self, key):
-        self.call("Input.dispatchKeyEvent", type="keyDown", key=key)
+    def key_down(self, key, **details):
+        self.call("Input.dispatchKeyEvent", type="keyDown", key=key, **details)
 
-    def key_up(self, key):
-        self.call("Input.dispatchKeyEvent", type="keyUp", key=key)
+    def key_up(self, key, **details):
+        self.call("Input.dispatchKeyEvent", type="keyUp", key=key, **details)
 
     def press(self, key):
         self.key_down(key)
