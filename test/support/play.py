@@ -18,8 +18,8 @@ CLOCK = """{
 def wait(page, seconds):
     """The page has to have been opened with CLOCK."""
     page.run("showFrame(0)")  # A game that has just begun counts from its first frame.
-    for _ in range(round(seconds * 5)):
-        page.run("showFrame(200)")
+    for _ in range(round(seconds * 10)):
+        page.run("showFrame(100)")
 
 
 def figures(page):
