@@ -1,4 +1,5 @@
 // The ways to hold the sluice open.
+import ./rules/sluice { Grip }
 import ./session
 
 pub fn press_key(event: KeyEvent) {
@@ -11,10 +12,16 @@ pub fn press_key(event: KeyEvent) {
 
 fn hold_key(event: KeyEvent) {
   // A key that's still down from before doesn't start a game, or end a pause.
-  if not event.repeat and not event.meta { session.hold(:key(event.key)) }
+  if not event.repeat and not event.meta { session.hold(grip_of(event)) }
 }
 
-pub fn release_key(event: KeyEvent) { session.release(:key(event.key)) }
+pub fn release_key(event: KeyEvent) { session.release(grip_of(event)) }
+
+// A key is known by its place, since two can share a name, and Shift can change one's name while
+// it's down. A keyboard on the screen may give no place.
+fn grip_of(event: KeyEvent) -> Grip {
+  :key(if event.code.is_empty() { event.key } else { event.code })
+}
 
 // A finger or a pen that rests on a control asks for the browser's menu, which pauses the game.
 pub fn ignore_long_press(event: PointerEvent) {
