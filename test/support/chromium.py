@@ -65,8 +65,8 @@ class Page:
         self.key_down(key)
         self.key_up(key)
 
-    def resize(self, width, height):
-        size = {"width": width, "height": height, "deviceScaleFactor": 1, "mobile": False}
+    def resize(self, width, height, pixel_ratio=1):
+        size = {"width": width, "height": height, "deviceScaleFactor": pixel_ratio, "mobile": False}
         self.call("Emulation.setDeviceMetricsOverride", **size)
 
     def middle(self, selector, index=0):
