@@ -49,24 +49,40 @@ def choose(page, crypt):
     page.run(f"document.querySelectorAll('nav button')[{crypt}].click()")
 
 
-def hold_to_the_end(page, crypt):
+def play(page, crypt, turns):
+    """Holds and waits in turn, for these numbers of seconds, and then waits for the verdict."""
     choose(page, crypt)
-    page.key_down(" ")
-    wait(page, 13)
+    for turn, seconds in enumerate(turns):
+        (page.key_up if turn % 2 else page.key_down)(" ")
+        wait(page, seconds)
     page.key_up(" ")
     page.wait_for_text("Try again")
 
 
 def earn_none_and_then_one(page):
     expect_stars(page, "nav", [0] * 13)
-    hold_to_the_end(page, 1)
+    play(page, 1, [13])
     expect_stars(page, "dialog", [0])
-    hold_to_the_end(page, 0)
+    play(page, 0, [13])
     expect_stars(page, "dialog", [1])
     page.press("r")
     expect_stars(page, "nav", [1] + [0] * 12)
 
 
+def count_any_number_anywhere(page):
+    """Goes on to two stars and three, on buttons of each size, whether they're chosen or not."""
+    play(page, 8, [5, 4, 4, 1, 1, 10])
+    expect_stars(page, "dialog", [2])
+    play(page, 0, [6, 11])
+    expect_stars(page, "dialog", [3])
+    for width, height in (1280, 720), (320, 480), (568, 320):
+        page.resize(width, height, pixel_ratio=2)
+        for chosen in 0, 8, 12:
+            choose(page, chosen)
+            expect_stars(page, "nav", [3, 0, 0, 0, 0, 0, 0, 0, 2, 0, 0, 0, 0])
+
+
 with open_game(CLOCK + EYES) as page:
     page.resize(1280, 720, pixel_ratio=2)
     earn_none_and_then_one(page)
+    count_any_number_anywhere(page)
