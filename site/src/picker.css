@@ -43,6 +43,13 @@ button[aria-current="true"] {
   text-shadow: 0 0 0.4em #f3a83f88;
 }
 
+/* With forced colors every star has one color, so its shape has to say whether it's earned. */
+@media (forced-colors: active) {
+  .stars, .earned { color: inherit; text-shadow: none; }
+  .stars > :not(.earned) { display: inline-block; font-size: 0; }
+  .stars > :not(.earned)::before { content: "☆"; font-size: var(--star-size, 10px); }
+}
+
 button :global(svg) {
   width: 1em;
   height: 1em;

@@ -1,5 +1,7 @@
 """Plays by a clock that stands still between steps, so that a second is exactly sixty ticks."""
 
+LONGEST_FRAME_MS = 250  # The game takes a longer one for a stall.
+
 CLOCK = """{
   const waiting = new Map()
   let now = 0, lastId = 0
@@ -18,8 +20,8 @@ CLOCK = """{
 def wait(page, seconds):
     """The page has to have been opened with CLOCK."""
     page.run("showFrame(0)")  # A game that has just begun counts from its first frame.
-    for _ in range(round(seconds * 10)):
-        page.run("showFrame(100)")
+    for ms_left in range(round(seconds * 1000), 0, -LONGEST_FRAME_MS):
+        page.run(f"showFrame({min(ms_left, LONGEST_FRAME_MS)})")
 
 
 def figures(page):
