@@ -1,5 +1,5 @@
 import json
-import test_tabs { becomes_true, css, role, wait }
+import test_tabs { BrowserTab, becomes_true, css, role, wait }
 import ./helpers {
   buckets, clear_first_crypt, hold_for, is_flooding, open_cooperage, open_game, play,
 }
@@ -326,4 +326,43 @@ test "a game that loses a keg ends with the last barrel, and its spare water cou
   tab.reload()
   tab.click("The Cooperage, 2 stars")
   expect tab.is_visible("Best: 4 of 5, 664 buckets to spare")
+}
+
+const unsaved = "Your records couldn't be saved on this device, so a reload may lose this game."
+
+// Pointing fails if anything else is at that point.
+fn expect_levers_uncovered(tab: BrowserTab) {
+  for (width, height) in [(320, 480), (1280, 720)] {
+    tab.resize(width, height)
+    for lever in ["Hold to flood", "Flush the grates"] {
+      box = tab.bounding_box(lever)
+      for share in [0.1, 0.5, 0.9] { tab.point_at(lever, box.width * share, box.height * share) }
+    }
+  }
+}
+
+test "with storage full each verdict warns, the next game is clear, and a later save keeps it all" {
+  set_time_limit(240s)
+  tab = open_game()
+  tab.set_storage_full(true)
+  hold_for(tab, 15s)
+  expect tab.texts(css("dialog p"))
+    == ["The cistern ran dry with 1 of 3 barrels delivered.", unsaved]
+
+  tab.click("Try again")
+  hold_for(tab, 3s)
+  expect not tab.has_text(css("body"), "couldn't be saved")
+  expect_levers_uncovered(tab)
+  hold_for(tab, 3s)
+  wait(11s)
+  expect tab.texts(css("dialog p"))
+    == ["All 3 barrels are delivered, with 3,118 buckets to spare.", "That's a new best.", unsaved]
+
+  tab.set_storage_full(false)
+  tab.click("Next crypt")
+  hold_for(tab, 15s)
+  expect tab.texts(css("dialog p")) == ["The cistern ran dry with 0 of 4 barrels delivered."]
+  tab.reload()
+  tab.click("The Undercroft, 3 stars")
+  expect tab.is_visible("Best: 3 of 3, 3,118 buckets to spare")
 }
