@@ -330,13 +330,14 @@ test "a game that loses a keg ends with the last barrel, and its spare water cou
 
 const unsaved = "Your records couldn't be saved on this device, so a reload may lose this game."
 
-// Pointing fails if anything else is at that point.
+// Pointing at something that's covered either fails or scrolls it clear.
 fn expect_levers_uncovered(tab: BrowserTab) {
   for (width, height) in [(320, 480), (1280, 720)] {
     tab.resize(width, height)
     for lever in ["Hold to flood", "Flush the grates"] {
       box = tab.bounding_box(lever)
       for share in [0.1, 0.5, 0.9] { tab.point_at(lever, box.width * share, box.height * share) }
+      expect tab.bounding_box(lever) == box
     }
   }
 }
@@ -365,4 +366,59 @@ test "with storage full each verdict warns, the next game is clear, and a later 
   tab.reload()
   tab.click("The Undercroft, 3 stars")
   expect tab.is_visible("Best: 3 of 3, 3,118 buckets to spare")
+}
+
+type Meanwhile = nothing | another_tab_saves | this_tab_misses_that | storage_is_cleared
+
+test "until a save works each verdict warns, and then no record is lost, whatever came between" {
+  set_time_limit(240s)
+  meanwhile = each(Meanwhile.all)
+  tab = open_game()
+  tab.store(:local, "records", undercroft_record(0, 0))
+  tab.set_storage_full(true)
+  hold_for(tab, 15s)
+
+  // The other tab has done worse than this one in The Undercroft, and better in The Low Arch.
+  var theirs = scores.Records {}
+  _ = theirs.add("The Undercroft", Score { delivered: 0, barrels: 3, buckets_left: 0 })
+  _ = theirs.add("The Low Arch", Score { delivered: 4, barrels: 4, buckets_left: 7 })
+  match meanwhile {
+    :nothing => {}
+    :another_tab_saves => tab.store(:local, "records", json.encode(theirs))
+    :this_tab_misses_that => tab.store(:local, "records", json.encode(theirs), is_heard: false)
+    :storage_is_cleared => tab.store(:local, "records", none)
+  }
+
+  // The second of these games sets no record, and has to save the earlier ones all the same.
+  tab.click("Next crypt")
+  for is_full in [true, false] {
+    tab.set_storage_full(is_full)
+    hold_for(tab, 15s)
+    expect tab.has_text(css("dialog"), "couldn't be saved") == is_full
+    tab.click("Try again")
+    expect tab.is_visible("The Undercroft, 1 star")
+  }
+
+  tab.reload()
+  has_theirs = meanwhile is :another_tab_saves | :this_tab_misses_that
+  tab.click("The Low Arch, {if has_theirs { 3 } else { 0 }} stars")
+  expect tab.is_visible(
+    if has_theirs { "Best: 4 of 4, 7 buckets to spare" } else { "Best: 0 of 4" }
+  )
+  expect tab.is_visible("The Undercroft, 1 star")
+}
+
+// app.stet claims that these two are all that ever save.
+test "no failed save leaves anything over the next game, or in the cellarer's verdict" {
+  set_time_limit(240s)
+  tab = open_game()
+  tab.set_storage_full(true)
+  if each(false, true) { hold_for(tab, 15s) } else { tab.press("m") }
+  tab.press("r")
+  hold_for(tab, 1s)
+  expect_levers_uncovered(tab)
+  tab.press("w")
+  wait(16s)
+  expect tab.has_text(css("dialog"), "That's how the cellarer does it")
+  expect not tab.has_text(css("body"), "couldn't be saved")
 }
