@@ -187,6 +187,7 @@ dialog.verdict::backdrop {
 }
 
 .verdict .record { color: #8ff0a8; }
+.verdict .unsaved { color: #ff8f78; }
 .verdict .row { justify-content: center; }
 
 .toolbar { display: flex; }

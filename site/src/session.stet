@@ -1,5 +1,6 @@
 // The game that's being played, and the hands that are on its sluice.
 import browser
+import json
 import storage
 import ./rules/cellarer { Cellarer }
 import ./rules/game { Game, Level, ticks_per_second }
@@ -15,8 +16,12 @@ const longest_frame_ms = 250.0
 
 pub type Phase = ready | playing | paused | ending | over
 
-live saved = storage.slot("records", Records {})
+const records_key = "records"
+
+// The verdict tells of a failed save, since the slot's own notice would cover the levers.
+live saved = storage.slot(records_key, Records {}, shows_notice: false)
 pub live records: Records = @saved.value
+pub live has_unsaved_records = @saved.has_failed
 
 pub var level: Level = levels.all.first_where(it => @records.stars(it.name) == 0) else levels.all[0]
 pub var game = Game(@level)
@@ -127,9 +132,21 @@ fn tick() {
 
 fn keep_score() {
   (name, score) = (@level.name, Score(@game))
+  if @has_unsaved_records { save_again() }
 
   // Only `change` sees the newest records, since a tab that's asleep misses what others save.
   @has_beaten_record = @saved.change(it => it.add(name, score))
+}
+
+// Once a save has failed, `change` won't save over what another tab has written since. So this
+// saves the best of both.
+fn save_again() {
+  var merged = copy @records
+  if Storage.get(:local, records_key) is some(text) and json.try_decode<Records>(text) is some(stored) {
+    merged.add_all(stored)
+  }
+
+  @saved.set(merged)
 }
 
 // This lets the last barrel land on the cart, and a tapping hand come to rest.

@@ -10,7 +10,8 @@ const scale = [0, 2, 4, 7, 9]
 const lowest_bell_hertz = 294.0
 const noise_rate = 22_050
 
-live muted = storage.slot("muted", false)
+// A notice that this couldn't be saved would cover the levers, and the switch works without it.
+live muted = storage.slot("muted", false, shows_notice: false)
 pub live is_muted = @muted.value
 
 var audio: AudioContext? = none

@@ -96,6 +96,11 @@ view PlayersGame(game: Game) {
   <Heading on.enter={move_on(stars)}>{title(score)}</Heading>
   <Account game={game}/>
   if session.has_beaten_record { <p class="record">"That's a new best."</p> }
+  if session.has_unsaved_records {
+    <p class="unsaved" role="alert">
+      "Your records couldn't be saved on this device, so a reload may lose this game."
+    </p>
+  }
   <div class="row">
     if stars < 3 {
       <button on.click={session.watch_cellarer()}>"Show me"</button>

@@ -177,7 +177,7 @@ test "a game still gets its verdict when the record can't be saved" {
   tab.set_storage_full(true)
   clear_first_crypt(tab)
   expect tab.count(css("dialog .earned")) == 3
-  expect tab.is_visible("Your changes couldn't be saved on this device.")
+  expect tab.is_visible(unsaved)
 }
 
 test "choosing another crypt just as a game ends leaves no verdict behind" {
