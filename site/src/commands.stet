@@ -90,8 +90,8 @@ view Help() {
     </p>
     <p>
       "Too high? Once in each game, ↓ or “Flush the grates” drops the water by twelve inches at "
-      "once. A chamber with no grate falls only as far as its walls let water out to one. The flush "
-      "works only while your game is running, and costs no stars."
+      "once. A chamber with no grate falls only while its water tops every wall on the way to one. "
+      "The flush works only while your game is running, and costs no stars."
     </p>
     <ul>
       <li><span class="too-shallow">"▲"</span>"Too shallow: a barrel would strike the wall."</li>

@@ -60,7 +60,7 @@ test "the help explains the flush, and lists its key" {
   tab = open_game()
   tab.press("?")
   expect ["Once in each game, ↓", "twelve inches"].all(words => tab.has_text(role(:dialog), words))
-  expect tab.has_text(role(:dialog), "A chamber with no grate falls only as far as its walls")
+  expect tab.has_text(role(:dialog), "A chamber with no grate falls only while its water tops")
   expect tab.texts(css("dialog dt")).has("Flush the grates")
 }
 
