@@ -1,5 +1,8 @@
 # Reviews
 
+The three bugs below have since been fixed, and the owner has answered the four questions. README.md
+says what holds today.
+
 ## 2027-01-08, at 8359124, a second look
 
 I looked where the review below didn't, and found two small bugs in the page, and none in the rules.
