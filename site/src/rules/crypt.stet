@@ -71,14 +71,7 @@ pub fn Crypt.lowest_way_out(self, chamber: Int) -> Height {
   claim every level in 0..brim { @can_drain_to(chamber, level) == (result <= level) }
 
   var lowest: Height = brim
-  for at, grate in @grates {
-    invariant every level in 0..brim {
-      (lowest <= level)
-        == any earlier in 0..at { @highest_wall_between(chamber, @grates[earlier]) <= level }
-    }
-
-    lowest = min(lowest, @highest_wall_between(chamber, grate))
-  }
+  for grate in @grates { lowest = min(lowest, @highest_wall_between(chamber, grate)) }
 
   lowest
 }
