@@ -142,7 +142,8 @@ fn keep_score() {
 // saves the best of both.
 fn save_again() {
   var merged = copy @records
-  if Storage.get(:local, records_key) is some(text) and json.try_decode<Records>(text) is some(stored) {
+  if Storage.get(:local, records_key) is some(text)
+      and json.try_decode<Records>(text) is some(stored) {
     merged.add_all(stored)
   }
 

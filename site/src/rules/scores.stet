@@ -74,8 +74,13 @@ pub fn Records.add(edit self, name: Str, score: Score) -> Bool {
 pub fn Records.add_all(edit self, other: Records) {
   // Each crypt keeps the better of its two records, and none is made up.
   claim every crypt, ours in old @best { @best.get(crypt) is some(kept) and not ours.beats(kept) }
-  claim every crypt, theirs in other.best { @best.get(crypt) is some(kept) and not theirs.beats(kept) }
-  claim every crypt, kept in @best { (old @best).get(crypt) == kept or other.best.get(crypt) == kept }
+  claim every crypt, theirs in other.best {
+    @best.get(crypt) is some(kept) and not theirs.beats(kept)
+  }
+
+  claim every crypt, kept in @best {
+    (old @best).get(crypt) == kept or other.best.get(crypt) == kept
+  }
 
   for name, score in other.best { _ = @add(name, score) }
 }
