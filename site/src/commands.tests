@@ -73,6 +73,16 @@ test "the sound stays off after a reload" {
   expect tab.is_visible("Turn the sound off")
 }
 
+test "with storage full the sound stays off for the visit, and nothing speaks of a failed save" {
+  tab = open_game()
+  tab.set_storage_full(true)
+  tab.press("m")
+  tab.click("The Low Arch, 0 stars")
+  expect tab.is_visible("Turn the sound on") and not tab.has_text(css("body"), "saved")
+  tab.reload()
+  expect tab.is_visible("Turn the sound off")
+}
+
 test "keys don't play the game behind the help" {
   tab = open_game()
   hold_for(tab, 1s)

@@ -128,3 +128,15 @@ test "a right click on the button opens the browser's menu, which pauses and doe
   wait(1s)
   expect tab.is_visible("Paused") and buckets(tab) == [5516, 484, 0, 6000]
 }
+
+test "a flush is used up though The Night Stair's walls hold back all that's left" {
+  set_time_limit(120s)
+  tab = open_game()
+  tab.click("The Night Stair, 0 stars")
+  hold_for(tab, 4s)
+  wait(30s)
+  expect buckets(tab) == [5074, 480, 1446, 7000] and not tab.is_disabled(button)
+  expect tab.is_visible("Too shallow for the second wall. Hold to raise the water.")
+  tab.click(button)
+  expect buckets(tab) == [5074, 480, 1446, 7000] and tab.is_disabled(button)
+}

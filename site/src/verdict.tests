@@ -422,3 +422,53 @@ test "no failed save leaves anything over the next game, or in the cellarer's ve
   expect tab.has_text(css("dialog"), "That's how the cellarer does it")
   expect not tab.has_text(css("body"), "couldn't be saved")
 }
+
+test "a reload drops a game that's still running, though it has earned a star" {
+  tab = open_game()
+  play(tab, [6s, 7s])
+  expect tab.texts(css(".deliveries dd")) == ["1 of 3"] and not tab.is_disabled("Pause")
+  tab.reload()
+  expect tab.is_visible("The Undercroft, 0 stars") and buckets(tab) == [6000, 0, 0, 6000]
+  expect tab.texts(css(".deliveries dd")) == ["0 of 3"]
+}
+
+test "starting over before the verdict opens skips the verdict, and keeps the record" {
+  tab = open_game()
+  hold_for(tab, 13s)
+  expect buckets(tab)[0] == 0 and tab.count(role(:dialog)) == 0
+  tab.press("r")
+  wait(3s)
+  expect tab.count(role(:dialog)) == 0 and buckets(tab) == [6000, 0, 0, 6000]
+  expect tab.is_visible("Best: 1 of 3")
+  tab.reload()
+  expect tab.is_visible("The Undercroft, 1 star")
+  expect tab.texts(css("hgroup p")) == ["The Low Arch"]
+}
+
+test "no crypt follows tonight's, so Enter tries it again" {
+  set_time_limit(120s)
+  tab = open_game()
+  tab.click("Tonight's crypt, 0 stars")
+  hold_for(tab, 34s)
+  expect buckets(tab) == [0, 5280, 9620, 14_900]
+  expect tab.texts(css("dialog h2, dialog p"))
+    == ["A sip for the cellarer", "The cistern ran dry with 1 of 8 barrels delivered."]
+  expect tab.texts(css("dialog button")) == ["Show me", "Try again"]
+  tab.press("enter")
+  expect tab.texts(css("hgroup p")) == ["The crypt for 2027-03-01"]
+  expect buckets(tab) == [14_900, 0, 0, 14_900] and tab.is_visible("Best: 1 of 8")
+}
+
+test "after a win the cellarer can be watched, and his better game leaves the record alone" {
+  set_time_limit(120s)
+  tab = open_game()
+  clear_first_crypt(tab)
+  expect tab.texts(css("dialog button")) == ["Try again", "Next crypt"]
+  tab.press("w")
+  wait(16s)
+  expect tab.texts(css("dialog p")) == ["All 3 barrels are delivered, with 3,778 buckets to spare."]
+  expect tab.texts(css("dialog button")) == ["Your turn"]
+  tab.press("enter")
+  expect tab.texts(css("hgroup p")) == ["The Undercroft"] and buckets(tab) == [6000, 0, 0, 6000]
+  expect tab.is_visible("Best: 3 of 3, 3,118 buckets to spare")
+}

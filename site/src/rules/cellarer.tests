@@ -47,6 +47,12 @@ test "he delivers every keg without a crack" {
   expect play(levels.all[each(8..12)]).barrels.all(it => it.is_delivered() and it.strain == 0)
 }
 
+test "he clears the last four crypts with 192, 1,203, 1,697 and 1,719 buckets to spare" {
+  games = levels.all[8..].map(play)
+  expect games.all(game => game.is_won())
+  expect games.map(game => game.water.cistern) == [192, 1203, 1697, 1719]
+}
+
 fn play_by(level: Level, ticks_per_move: Int, should_hold: fn(Game) -> Bool) -> Game {
   var game = Game(level)
   for _ in 0..patience_ticks / ticks_per_move {
@@ -103,6 +109,10 @@ fn fingerprint(level: Level) -> Int {
 test "the first eight crypts, and his games in them, stay the same to the tick" {
   expect levels.all[..8].map(fingerprint)
     == [204674830, 869411619, 461771710, 809528644, 304032684, 879780379, 276797705, 350543409]
+}
+
+test "the crypts with kegs, and his games in them, stay the same to the tick" {
+  expect levels.all[8..].map(fingerprint) == [944319346, 3566238, 746747489, 170741570]
 }
 
 test "a year of nightly crypts, and his games in them, stay the same to the tick" {

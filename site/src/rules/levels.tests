@@ -206,3 +206,8 @@ test "a flush lowers The Needle's Eye's second chamber only once that tops a wal
   expect depths(joined)[..2] == [88, 88] and depths(flushed(joined))[..2] == [76, 76]
   expect figures(flushed(joined)) == [11_032, 836, 132]
 }
+
+test "The Night Stair's third chamber keeps its water through a long wait, and then a flush" {
+  game = played(night_stair, [4, 30])
+  expect depths(game) == [0, 0, 80, 0] and depths(flushed(game)) == [0, 0, 80, 0]
+}
