@@ -1,7 +1,7 @@
 // Says in words what the barrels are waiting for.
 import ./barrels { Barrel, is_pinned, pinning_wall }
-import ./cellarer
 import ./game { Game }
+import ./tending
 
 table ordinal(wall: Int) -> Str {
   0    => "first"
@@ -32,9 +32,9 @@ pub fn advise(game: Game) -> Text {
     return "A keg is cracking under the {ordinal(wall)} arch. Let go!"
   }
 
-  chamber = cellarer.chamber_to_tend(game)
+  chamber = tending.chamber_by_the_bands(game)
   if chamber == game.water.crypt.walls.size {
-    if game.water.levels[chamber] >= cellarer.level_needed(game, chamber) {
+    if game.water.levels[chamber] >= tending.level_needed(game, chamber) {
       return "Every wall is behind them. Let them drift to the door."
     }
 

@@ -1,4 +1,5 @@
 import ./barrels { keg, plain, tun }
+import ./cellarer
 import ./crypt { Crypt, Wall }
 import ./game { Level }
 import ./levels

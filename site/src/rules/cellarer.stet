@@ -1,7 +1,6 @@
-// The cellarer is a simple player. He knows which wall needs attention, and he can play a whole
-// game, which shows that a crypt can be cleared.
-import ./barrels { Barrel, Kind }
+// The cellarer is a simple player, whose game shows that a crypt can be cleared.
 import ./game { Game, Level, ticks_per_second }
+import ./tending { chamber_by_the_bands, chamber_to_leave, is_worth_tending, level_needed }
 
 // He moves his hand at most five times a second, so a person can do whatever he does.
 const reaction_ticks = ticks_per_second / 5
@@ -24,11 +23,28 @@ pub fn Cellarer.play_tick(edit self, edit game: Game) {
   game.tick(@is_holding)
 }
 
+// He has two plans, and the cargo that a crypt began with decides between them for the whole game.
 fn wants_water(game: Game) -> Bool {
-  if not game.barrels.any(it => it.kind == :keg) { return is_low(game, chamber_to_tend(game)) }
+  has_kegs = game.barrels.any(it => it.kind == :keg)
+  if has_kegs { work_from_the_front(game) } else { mind_the_bands(game) }
+}
 
-  // With kegs to think of, he works from the front, so that no queue backs up under an arch.
-  is_low(game, foremost_chamber(game)) and not would_crack_a_keg(game)
+fn mind_the_bands(game: Game) -> Bool { is_low(game, chamber_by_the_bands(game)) }
+
+// Sending the front barrels out first keeps a queue from backing up under an arch.
+fn work_from_the_front(game: Game) -> Bool {
+  is_low(game, chamber_from_the_front(game)) and not would_crack_a_keg(game)
+}
+
+// This is the chamber of the foremost barrel that has a wall to cross, or else the last chamber.
+fn chamber_from_the_front(game: Game) -> Int {
+  last_chamber = game.water.crypt.walls.size
+  for i, barrel in game.barrels {
+    chamber = chamber_to_leave(game, barrel)
+    if chamber < last_chamber and is_worth_tending(game, i) { return chamber }
+  }
+
+  last_chamber
 }
 
 fn is_low(game: Game, chamber: Int) -> Bool {
@@ -40,51 +56,6 @@ fn would_crack_a_keg(game: Game) -> Bool {
   var flooded = copy game
   for _ in 0..reaction_ticks { flooded.tick(true) }
   flooded.barrels.sum(it => Int(it.strain)) > game.barrels.sum(it => Int(it.strain))
-}
-
-// This is the chamber of the foremost barrel that has a wall to cross, or else the last chamber.
-fn foremost_chamber(game: Game) -> Int {
-  last_chamber = game.water.crypt.walls.size
-  for i, barrel in game.barrels {
-    chamber = chamber_to_leave(game, barrel)
-    if chamber < last_chamber and game.motion(i) is not :queued | :burst { return chamber }
-  }
-
-  last_chamber
-}
-
-// This is the bottom of the band at a chamber's wall. In the last chamber, it floats every barrel.
-pub fn level_needed(game: Game, chamber: Int) -> Int {
-  if game.water.crypt.walls.get(chamber) is some(wall) {
-    return game.band_kind(wall).lowest_level(wall)
-  }
-
-  here = game.barrels.filter(it => it.is_in_crypt() and chamber_to_leave(game, it) == chamber)
-  (here.map(it => it.kind.draft).max() else Kind.plain.draft) + 1
-}
-
-// Picks the chamber whose barrels should leave it next, going only by the bands. He stays with a
-// wall while barrels are getting over it, and otherwise goes back for the stragglers.
-pub fn chamber_to_tend(game: Game) -> Int {
-  last_chamber = game.water.crypt.walls.size
-  chambers = game.barrels.map(it => chamber_to_leave(game, it))
-  for barrel, chamber in reverse chambers {
-    is_clear = chamber < last_chamber and game.passage(chamber) == :clear
-    if is_clear and game.motion(barrel) == :drifting { return chamber }
-  }
-
-  for barrel, chamber in reverse chambers {
-    ahead = barrels.next_ahead(game.barrels, barrel)
-    is_first_in_chamber = ahead.map(it => chambers[it]) != chamber
-    if is_first_in_chamber and game.motion(barrel) is not :queued | :burst { return chamber }
-  }
-
-  last_chamber
-}
-
-// A barrel hasn't left a chamber until all of it is past the wall.
-fn chamber_to_leave(game: Game, barrel: Barrel) -> Int {
-  game.water.crypt.walls.count(wall => barrel.is_past(wall))
 }
 
 // Returns the game as it ended, or as it stood when he gave up.

@@ -1,4 +1,5 @@
 import time { Date }
+import ./barrels
 import ./crypt { Crypt, Wall }
 import ./levels
 import ./nightly
@@ -13,15 +14,15 @@ fn flooded_to(level: Int, places: [barrels.Place]) -> Game {
   game
 }
 
-test "he starts with the barrel that has furthest to go" {
-  expect chamber_to_tend(flooded_to(0, [450, 100])) == 0
-  expect chamber_to_tend(flooded_to(0, [700, 450])) == 1
-  expect chamber_to_tend(flooded_to(0, [700])) == 2
+test "minding the bands, he starts with the barrel that has furthest to go" {
+  expect chamber_by_the_bands(flooded_to(0, [450, 100])) == 0
+  expect chamber_by_the_bands(flooded_to(0, [700, 450])) == 1
+  expect chamber_by_the_bands(flooded_to(0, [700])) == 2
 }
 
 test "he stops a rising flood to let a barrel under a low arch" {
   game = flooded_to(60, [450, 100])
-  expect chamber_to_tend(game) == 1 and not wants_water(game)
+  expect chamber_by_the_bands(game) == 1 and not wants_water(game)
   expect wants_water(flooded_to(60, [100]))
 }
 
@@ -67,12 +68,10 @@ fn is_cracking(game: Game) -> Bool {
   game.barrels.any(it => barrels.pinning_wall(game.water, it) is not none)
 }
 
-fn mind_the_bands(game: Game) -> Bool { is_low(game, chamber_to_tend(game)) }
-
 fn obey_the_caption(game: Game) -> Bool { mind_the_bands(game) and not is_cracking(game) }
 
 fn take_the_hint(game: Game) -> Bool {
-  is_low(game, foremost_chamber(game)) and not is_cracking(game)
+  is_low(game, chamber_from_the_front(game)) and not is_cracking(game)
 }
 
 test "minding only the bands costs a keg in each of the last three crypts" {

@@ -1,6 +1,6 @@
 // A game in one crypt. It advances in fixed ticks, whose only input is whether the sluice is
 // open. Once in a game, the grates can be flushed between two of them.
-import ./barrels { Barrel, Kind, Motion, Passage, are_in_line, has_clearance, has_room, is_pinned }
+import ./barrels { Barrel, Kind, Passage, are_in_line, has_clearance, has_room, is_pinned }
 import ./crypt { Crypt, Wall, bays, brim, door_x, wall_thickness }
 import ./water { Buckets, Water }
 
@@ -63,14 +63,6 @@ pub fn Game.is_over(self) -> Bool {
   claim result == not (@water.cistern > 0 and @barrels.any(it => it.x < door_x and it.strain < 120))
 
   not @has_barrels_left() or @water.cistern == 0
-}
-
-// A barrel in a queue counts as drifting if the head of its queue is.
-pub fn Game.motion(self, barrel: Int) -> Motion {
-  motion = barrels.motion(@water, @barrels, barrel)
-  if motion != :queued { return motion }
-  ahead = barrels.next_ahead(@barrels, barrel) else panic("a queue has no head")
-  if @motion(ahead) == :drifting { :drifting } else { :queued }
 }
 
 pub fn Game.next_to_cross(self, wall: Wall) -> Barrel? {
