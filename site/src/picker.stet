@@ -1,5 +1,6 @@
 // The row of crypts to choose from.
 import icons { Icon }
+import ./records
 import ./rules/game { Level }
 import ./rules/levels
 import ./session
@@ -15,7 +16,7 @@ pub view Picker() {
 }
 
 view Choice(level: Level, label: Str, children: view()) {
-  stars = session.records.stars(level.name)
+  stars = records.all.stars(level.name)
 
   <button
     aria-label="{label}, {stars.with_noun("star", "stars")}"

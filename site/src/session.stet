@@ -1,11 +1,10 @@
 // The game that's being played, and the hands that are on its sluice.
 import browser
-import json
-import storage
+import ./records
 import ./rules/cellarer { Cellarer }
 import ./rules/game { Game, Level, ticks_per_second }
 import ./rules/levels
-import ./rules/scores { Records, Score }
+import ./rules/scores { Score }
 import ./rules/sluice { Grip, Sluice }
 import ./tonight
 
@@ -16,16 +15,10 @@ const longest_frame_ms = 250.0
 
 pub type Phase = ready | playing | paused | ending | over
 
-const records_key = "records"
+pub var level: Level =
+  levels.all.first_where(it => records.all.stars(it.name) == 0) else levels.all[0]
 
-// The verdict tells of a failed save, since the slot's own notice would cover the levers.
-live saved = storage.slot(records_key, Records {}, shows_notice: false)
-pub live records: Records = @saved.value
-pub live has_unsaved_records = @saved.has_failed
-
-pub var level: Level = levels.all.first_where(it => @records.stars(it.name) == 0) else levels.all[0]
 pub var game = Game(@level)
-pub var has_beaten_record = false
 pub var phase = Phase.ready
 var sluice = Sluice()
 
@@ -130,25 +123,8 @@ fn tick() {
   }
 }
 
-fn keep_score() {
-  (name, score) = (@level.name, Score(@game))
-  if @has_unsaved_records { save_again() }
-
-  // Only `change` sees the newest records, since a tab that's asleep misses what others save.
-  @has_beaten_record = @saved.change(it => it.add(name, score))
-}
-
-// Once a save has failed, `change` won't save over what another tab has written since. So this
-// saves the best of both.
-fn save_again() {
-  var merged = copy @records
-  if Storage.get(:local, records_key) is some(text)
-      and json.try_decode<Records>(text) is some(stored) {
-    merged.add_all(stored)
-  }
-
-  @saved.set(merged)
-}
+// By app.stet's claim, only this may save a record. It's private, so no other file can save one.
+fn keep_score() { records.add(@level.name, Score(@game)) }
 
 // This lets the last barrel land on the cart, and a tapping hand come to rest.
 task end_shortly {

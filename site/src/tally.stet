@@ -1,4 +1,5 @@
 // The figures under the picture.
+import ./records
 import ./session
 import ./verdict
 
@@ -26,7 +27,7 @@ pub view Deliveries() {
   <dl class="deliveries">
     <dt>"Barrels delivered"</dt>
     <dd>"{session.game.delivered()} of {session.game.barrels.size}"</dd>
-    if session.records.best.get(session.level.name) is some(best) {
+    if records.all.best.get(session.level.name) is some(best) {
       <dd class="best">"Best: {verdict.in_brief(best)}"</dd>
     }
   </dl>

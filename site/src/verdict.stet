@@ -2,6 +2,7 @@
 import widgets/dialog
 import ./commands
 import ./picker { Stars }
+import ./records
 import ./rules/game { Game }
 import ./rules/scores { Score }
 import ./session
@@ -95,8 +96,8 @@ view PlayersGame(game: Game) {
   <Stars count={stars}/>
   <Heading on.enter={move_on(stars)}>{title(score)}</Heading>
   <Account game={game}/>
-  if session.has_beaten_record { <p class="record">"That's a new best."</p> }
-  if session.has_unsaved_records {
+  if records.has_new_best { <p class="record">"That's a new best."</p> }
+  if records.are_unsaved {
     <p class="unsaved" role="alert">
       "Your records couldn't be saved on this device, so a reload may lose this game."
     </p>

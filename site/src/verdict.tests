@@ -82,9 +82,9 @@ test "a first game, an equal one and a worse one aren't called a new best" {
 }
 
 fn undercroft_record(delivered: Size, buckets_left: Int) -> Text {
-  var records = scores.Records {}
-  _ = records.add("The Undercroft", Score { delivered, barrels: 3, buckets_left })
-  json.encode(records)
+  var stored = scores.Records {}
+  _ = stored.add("The Undercroft", Score { delivered, barrels: 3, buckets_left })
+  json.encode(stored)
 }
 
 test "a game isn't a new best if a better one was saved while this tab was asleep" {
@@ -151,13 +151,13 @@ test "a player who loses can have the cellarer show the same crypt" {
 }
 
 test "a player with stars in every crypt starts in the first" {
-  var records = scores.Records {}
+  var stored = scores.Records {}
   for level in levels.all {
-    _ = records.add(level.name, Score { delivered: 3, barrels: 3, buckets_left: 0 })
+    _ = stored.add(level.name, Score { delivered: 3, barrels: 3, buckets_left: 0 })
   }
 
   tab = open_game()
-  tab.store(:local, "records", json.encode(records))
+  tab.store(:local, "records", json.encode(stored))
   tab.reload()
   expect tab.count(css("nav .earned")) == 36 and tab.texts(css("hgroup p")) == ["The Undercroft"]
 }
