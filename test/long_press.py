@@ -75,9 +75,10 @@ def interrupt_no_more_than_a_click(page):
 
 
 def pause_for_a_menu_that_opens(page):
-    begin_flooding(page)
-    with long_press(page, page.middle("h1")):
-        assert not page.run("contextmenu.defaultPrevented") and is_paused(page)
+    for selector in "h1", "nav button", "[aria-label='Start over']":
+        begin_flooding(page)
+        with long_press(page, page.middle(selector)):
+            assert not page.run("contextmenu.defaultPrevented") and is_paused(page), selector
 
 
 def flush_as_a_pen_lands(page):

@@ -2,6 +2,7 @@ import widgets/tooltips
 import ./commands { Toolbar }
 import ./controls { SluiceButton }
 import ./flush { FlushButton }
+import ./long_press
 import ./picker { Picker }
 import ./rules/advice { advise }
 import ./rules/scores { Score }
@@ -44,7 +45,7 @@ view Page() {
     <p class="caption" role="status">{@caption}</p>
     <footer>
       <Buckets/>
-      <div class="levers" on.contextmenu={controls.ignore_long_press(event)}>
+      <div class="levers" on.contextmenu={long_press.refuse_its_menu(event)}>
         <FlushButton/>
         if session.phase == :over {
           <button class="big" on.click={session.restart()}>"Play again"</button>

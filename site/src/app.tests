@@ -136,20 +136,6 @@ test "no key spends water once its release could go unheard, and each works agai
   }
 }
 
-test "a finger keeps its hold through a long press's menu, and through Command" {
-  tab = open_game()
-  tab.press("r")
-  for target in [css("#crypt"), css("#sluice")] {
-    tab.finger_down(target, 20.0, 20.0)
-    tab.right_click(target)
-    tab.key_down("meta")
-    tab.key_up("meta")
-    wait(1s)
-    expect is_flooding(tab)
-    tab.finger_up()
-  }
-}
-
 test "tonight's crypt goes by the player's own date" {
   tab = open_blank_tab()
   tab.set_time_zone("Pacific/Honolulu")
@@ -255,12 +241,4 @@ test "random clicks, keys and reloads leave the buckets adding up" {
   tab.run_random_steps(40)
   figures = buckets(tab)
   expect figures[..3].sum() == figures[3]
-}
-
-test "a right click doesn't start the game" {
-  tab = open_game()
-  tab.right_click(css("#crypt"))
-  expect tab.is_visible("Float the cider to the door")
-  tab.click(css("#crypt"))
-  expect not tab.is_visible("Float the cider to the door")
 }

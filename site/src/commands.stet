@@ -2,7 +2,7 @@
 import icons { Icon }
 import widgets/dialog
 import widgets/shortcuts
-import ./controls
+import ./long_press
 import ./session
 import ./sound
 
@@ -65,7 +65,7 @@ pub view Toolbar() {
     <Tool
       command={:mute}
       label="Turn the sound {if sound.is_muted { "on" } else { "off" }}"
-      on.contextmenu={controls.ignore_long_press(event)}
+      on.contextmenu={long_press.refuse_its_menu(event)}
     >
       <Icon name={if sound.is_muted { icons.volume_x } else { icons.volume_2 }}/>
     </Tool>

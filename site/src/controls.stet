@@ -1,4 +1,5 @@
 // The ways to hold the sluice open.
+import ./long_press
 import ./rules/sluice { Grip }
 import ./session
 
@@ -23,11 +24,6 @@ fn grip_of(event: KeyEvent) -> Grip {
   :key(if event.code.is_empty() { event.key } else { event.code })
 }
 
-// A finger or a pen that rests on a control asks for the browser's menu, which pauses the game.
-pub fn ignore_long_press(event: PointerEvent) {
-  if event.touch or event.pen { event.prevent_default() }
-}
-
 // Pressing anywhere on this holds the sluice open.
 pub view Handle(children: view()) {
   <div
@@ -37,7 +33,7 @@ pub view Handle(children: view()) {
     on.pointermove={}
     on.pointerup={session.release(:pointer(event.id))}
     on.pointercancel={session.release(:pointer(event.id))}
-    on.contextmenu={event.prevent_default()}
+    on.contextmenu={long_press.refuse_every_menu(event)}
   >
     children()
   </div>

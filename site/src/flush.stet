@@ -1,5 +1,6 @@
 // The button for a game's one flush.
 import icons { Icon }
+import ./long_press
 import ./session
 
 pub view FlushButton() {
@@ -7,7 +8,7 @@ pub view FlushButton() {
     id="flush"
     disabled={not session.can_flush}
     on.click={session.flush()}
-    on.pointerdown={if (event.touch or event.pen) and event.button == 0 { flush_on_landing(event) }}
+    on.pointerdown={if long_press.could_begin(event) { flush_on_landing(event) }}
   >
     <Icon name={icons.arrow_down}/>
     "Flush the grates"

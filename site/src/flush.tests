@@ -120,15 +120,6 @@ test "it fits beside the big button in windows of every shape, and is large enou
   }
 }
 
-test "a right click on the button opens the browser's menu, which pauses and doesn't flush" {
-  tab = open_game()
-  tab.key_down("space")
-  wait(1s)
-  tab.right_click(button)
-  wait(1s)
-  expect tab.is_visible("Paused") and buckets(tab) == [5516, 484, 0, 6000]
-}
-
 test "a flush is used up though The Night Stair's walls hold back all that's left" {
   set_time_limit(120s)
   tab = open_game()

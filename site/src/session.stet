@@ -1,5 +1,4 @@
 // The game that's being played, and the hands that are on its sluice.
-import browser
 import ./records
 import ./rules/cellarer { Cellarer }
 import ./rules/game { Game, Level, ticks_per_second }
@@ -134,11 +133,8 @@ task end_shortly {
   @phase = :over
 }
 
-// A key that's let go in another window, or in the browser's menu, is never reported, and would
-// empty the cistern.
+// A key that's let go in another window is never reported, and would empty the cistern.
 task pause_when_away {
-  // A long press on the picture asks for a menu too, but none opens.
-  window.on_contextmenu(event => if not event.default_prevented { pause() })
   loop {
     await Window.wait_for(["blur", "visibilitychange"])
     pause()
