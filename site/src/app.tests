@@ -1,5 +1,5 @@
 import test_tabs { becomes_true, css, open_blank_tab, wait }
-import ./helpers { buckets, hold_for, is_flooding, open_game }
+import ./helpers { best, buckets, hold_for, is_flooding, open_game, store_records }
 import ./rules/levels
 
 with test_tabs
@@ -177,11 +177,7 @@ test "the button fits on a small phone whose browser's bars are showing" {
 test "the picture, the figures and the button fit in windows of every shape" {
   set_time_limit(240s)
   tab = open_game()
-  tab.store(
-    :local,
-    "records",
-    `{"best":{"The Dry Well":{"delivered":6,"barrels":6,"buckets_left":2000}}}`,
-  )
+  store_records(tab, [best("The Dry Well", 6, 6, spare: 2000)])
 
   // This crypt has the longest hint, and figures of five digits.
   tab.click("The Dry Well, 3 stars")
@@ -210,11 +206,7 @@ test "every crypt can be chosen at 320 by 480, and its hint leaves room for the 
   }
 
   // This is the tallest that the page gets, since both the header and the record wrap.
-  tab.store(
-    :local,
-    "records",
-    `{"best":{"The crypt for 2027-03-01":{"delivered":8,"barrels":8,"buckets_left":2000}}}`,
-  )
+  store_records(tab, [best("The crypt for 2027-03-01", 8, 8, spare: 2000)])
   tab.click("Tonight's crypt, 3 stars")
   expect tab.texts(css("hgroup p")) == ["The crypt for 2027-03-01"]
   button = tab.bounding_box(css("#sluice"))

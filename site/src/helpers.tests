@@ -1,5 +1,6 @@
 import test_tabs { BrowserTab, TestColor, css, open_tab, wait }
 import ./picture/frame
+import ./rules/scores { Score }
 
 // Five frames a second is enough for the game to keep time, and is quick to test.
 pub fn open_game() -> BrowserTab {
@@ -48,4 +49,27 @@ pub fn play(tab: BrowserTab, turns: [Duration]) {
   for turn, time in turns {
     if turn % 2 == 0 { hold_for(tab, time) } else { wait(time) }
   }
+}
+
+// This is a crypt's name, and its best game.
+pub type Best = (Text, Score)
+
+pub fn best(crypt: Str, delivered: Size, barrels: Size, spare: Int = 0) -> Best {
+  (crypt, Score { delivered, barrels, buckets_left: spare })
+}
+
+// The text is written out by hand, so that a change to how players' records are stored is noticed.
+pub fn stored_text(bests: [Best]) -> Text {
+  entries = bests.map(((crypt, score)) => {
+    counts = "\"delivered\":{score.delivered},\"barrels\":{score.barrels}"
+    "\"{crypt}\":\{{counts},\"buckets_left\":{score.buckets_left}}"
+  })
+  `{"best":{` + entries.join(",") + "}}"
+}
+
+// Saves these as another tab would, or clears the storage if there are none. A tab that's asleep
+// doesn't hear of it.
+pub fn store_records(tab: BrowserTab, bests: [Best], is_heard: Bool = true) {
+  text: Text? = if bests.is_empty() { none } else { stored_text(bests) }
+  tab.store(:local, "records", text, is_heard: is_heard)
 }

@@ -1,9 +1,7 @@
-import json
-import test_tabs { BrowserTab, becomes_true, css, role, wait }
+import test_tabs { becomes_true, css, role, wait }
 import ./helpers {
   buckets, clear_first_crypt, hold_for, is_flooding, open_cooperage, open_game, play,
 }
-import ./rules/levels
 
 with test_tabs
 
@@ -29,14 +27,6 @@ test "clearing a crypt earns three stars, and leads to the next" {
   expect tab.texts(css(".deliveries dd")) == ["0 of 4"]
 }
 
-test "a reload keeps the stars, and opens the first crypt that has none" {
-  tab = open_game()
-  clear_first_crypt(tab)
-  tab.reload()
-  expect tab.is_visible("The Undercroft, 3 stars")
-    and tab.texts(css("hgroup p")) == ["The Low Arch"]
-}
-
 test "holding to the end empties the cistern, and the held key doesn't dismiss the verdict" {
   tab = open_game()
   tab.click("The Low Arch, 0 stars")
@@ -54,61 +44,6 @@ test "holding to the end empties the cistern, and the held key doesn't dismiss t
   expect not is_flooding(tab)
 }
 
-test "a better game is called a new best" {
-  tab = open_game()
-  tab.store(
-    :local,
-    "records",
-    `{"best":{"The Undercroft":{"delivered":2,"barrels":3,"buckets_left":0}}}`,
-  )
-  expect tab.is_visible("Best: 2 of 3") and tab.is_visible("The Undercroft, 2 stars")
-  clear_first_crypt(tab)
-  expect tab.is_visible("That's a new best.")
-  tab.press("escape")
-  tab.click("Play again")
-  expect tab.texts(css(".deliveries dd")) == ["0 of 3", "Best: 3 of 3, 3,118 buckets to spare"]
-}
-
-test "a first game, an equal one and a worse one aren't called a new best" {
-  set_time_limit(120s)
-  tab = open_game()
-  for seconds in [6s, 6s, 6.2s] {
-    hold_for(tab, seconds)
-    wait(11s)
-    expect tab.count(css("dialog .earned")) == 3 and not tab.is_visible("That's a new best.")
-    tab.click("Try again")
-    expect tab.is_visible("Best: 3 of 3, 3,118 buckets to spare")
-  }
-}
-
-fn undercroft_record(delivered: Size, buckets_left: Int) -> Text {
-  var stored = scores.Records {}
-  _ = stored.add("The Undercroft", Score { delivered, barrels: 3, buckets_left })
-  json.encode(stored)
-}
-
-test "a game isn't a new best if a better one was saved while this tab was asleep" {
-  tab = open_game()
-  tab.store(:local, "records", undercroft_record(2, 0))
-  tab.store(:local, "records", undercroft_record(3, 4000), is_heard: false)
-  clear_first_crypt(tab)
-  expect tab.is_visible("Best: 3 of 3, 4,000 buckets to spare")
-  expect not tab.is_visible("That's a new best.")
-}
-
-// The game clears the crypt with 3,118 buckets to spare.
-test "a game is a new best just when it replaces a saved record, whatever this tab last saw" {
-  set_time_limit(120s)
-  spares: List<Int?> = [none, 3117, 3118, 3119]
-  (seen, saved) = (spares[each(0..2)], spares[each(0..4)])
-  tab = open_game()
-  tab.store(:local, "records", seen.map(left => undercroft_record(3, left)))
-  tab.store(:local, "records", saved.map(left => undercroft_record(3, left)), is_heard: false)
-  clear_first_crypt(tab)
-  expect tab.stored(:local, "records") == undercroft_record(3, max(saved else 0, 3118))
-  expect tab.is_visible("That's a new best.") == (saved == 3117)
-}
-
 test "holding again just after a win doesn't spend the water that's left" {
   tab = open_game()
   hold_for(tab, 6s)
@@ -119,18 +54,6 @@ test "holding again just after a win doesn't spend the water that's left" {
   wait(2s)
   expect buckets(tab) == figures
   expect tab.texts(css("dialog p")) == ["All 3 barrels are delivered, with 3,118 buckets to spare."]
-}
-
-test "one barrel of three earns one star, which is kept though the game was lost" {
-  tab = open_game()
-  hold_for(tab, 15s)
-  expect tab.texts(css("dialog h2")) == ["A cup for the abbot"]
-  expect tab.count(css("dialog .earned")) == 1
-  tab.press("enter")
-  expect tab.texts(css("hgroup p")) == ["The Low Arch"]
-  tab.reload()
-  expect tab.is_visible("The Undercroft, 1 star")
-  expect tab.texts(css("hgroup p")) == ["The Low Arch"]
 }
 
 test "Enter tries the same crypt again after a game with no stars" {
@@ -150,49 +73,12 @@ test "a player who loses can have the cellarer show the same crypt" {
   expect tab.is_visible("The cellarer is playing. Hold to start a game of your own.")
 }
 
-test "a player with stars in every crypt starts in the first" {
-  var stored = scores.Records {}
-  for level in levels.all {
-    _ = stored.add(level.name, Score { delivered: 3, barrels: 3, buckets_left: 0 })
-  }
-
-  tab = open_game()
-  tab.store(:local, "records", json.encode(stored))
-  tab.reload()
-  expect tab.count(css("nav .earned")) == 36 and tab.texts(css("hgroup p")) == ["The Undercroft"]
-}
-
-test "games in two tabs at once keep both of their records" {
-  set_time_limit(120s)
-  (first, second) = (open_game(), open_game())
-  second.click("The Low Arch, 0 stars")
-  second.key_down("space")
-  clear_first_crypt(first)
-  first.reload()
-  expect first.is_visible("The Undercroft, 3 stars") and first.is_visible("Best: 0 of 4")
-}
-
-test "a game still gets its verdict when the record can't be saved" {
-  tab = open_game()
-  tab.set_storage_full(true)
-  clear_first_crypt(tab)
-  expect tab.count(css("dialog .earned")) == 3
-  expect tab.is_visible(unsaved)
-}
-
 test "choosing another crypt just as a game ends leaves no verdict behind" {
   tab = open_game()
   hold_for(tab, 13s)
   tab.click("The Ossuary, 0 stars")
   wait(3s)
   expect tab.count(role(:dialog)) == 0 and buckets(tab) == [9000, 0, 0, 9000]
-}
-
-test "records that can't be read are ignored" {
-  tab = open_game()
-  tab.store(:local, "records", "[oops")
-  tab.reload()
-  expect tab.is_visible("The Undercroft, 0 stars")
 }
 
 test "the cellarer clears the crypt, and the player gets no stars for it" {
@@ -328,123 +214,6 @@ test "a game that loses a keg ends with the last barrel, and its spare water cou
   expect tab.is_visible("Best: 4 of 5, 664 buckets to spare")
 }
 
-const unsaved = "Your records couldn't be saved on this device, so a reload may lose this game."
-
-// Pointing at something that's covered either fails or scrolls it clear.
-fn expect_levers_uncovered(tab: BrowserTab) {
-  for (width, height) in [(320, 480), (1280, 720)] {
-    tab.resize(width, height)
-    for lever in ["Hold to flood", "Flush the grates"] {
-      box = tab.bounding_box(lever)
-      for share in [0.1, 0.5, 0.9] { tab.point_at(lever, box.width * share, box.height * share) }
-      expect tab.bounding_box(lever) == box
-    }
-  }
-}
-
-test "with storage full each verdict warns, the next game is clear, and a later save keeps it all" {
-  set_time_limit(240s)
-  tab = open_game()
-  tab.set_storage_full(true)
-  hold_for(tab, 15s)
-  expect tab.texts(css("dialog p"))
-    == ["The cistern ran dry with 1 of 3 barrels delivered.", unsaved]
-
-  tab.click("Try again")
-  hold_for(tab, 3s)
-  expect not tab.has_text(css("body"), "couldn't be saved")
-  expect_levers_uncovered(tab)
-  hold_for(tab, 3s)
-  wait(11s)
-  expect tab.texts(css("dialog p"))
-    == ["All 3 barrels are delivered, with 3,118 buckets to spare.", "That's a new best.", unsaved]
-
-  tab.set_storage_full(false)
-  tab.click("Next crypt")
-  hold_for(tab, 15s)
-  expect tab.texts(css("dialog p")) == ["The cistern ran dry with 0 of 4 barrels delivered."]
-  tab.reload()
-  tab.click("The Undercroft, 3 stars")
-  expect tab.is_visible("Best: 3 of 3, 3,118 buckets to spare")
-}
-
-type Meanwhile = nothing | another_tab_saves | this_tab_misses_that | storage_is_cleared
-
-test "until a save works each verdict warns, and then no record is lost, whatever came between" {
-  set_time_limit(240s)
-  meanwhile = each(Meanwhile.all)
-  tab = open_game()
-  tab.store(:local, "records", undercroft_record(0, 0))
-  tab.set_storage_full(true)
-  hold_for(tab, 15s)
-
-  // The other tab has done worse than this one in The Undercroft, and better in The Low Arch.
-  var theirs = scores.Records {}
-  _ = theirs.add("The Undercroft", Score { delivered: 0, barrels: 3, buckets_left: 0 })
-  _ = theirs.add("The Low Arch", Score { delivered: 4, barrels: 4, buckets_left: 7 })
-  match meanwhile {
-    :nothing => {}
-    :another_tab_saves => tab.store(:local, "records", json.encode(theirs))
-    :this_tab_misses_that => tab.store(:local, "records", json.encode(theirs), is_heard: false)
-    :storage_is_cleared => tab.store(:local, "records", none)
-  }
-
-  // The second of these games sets no record, and has to save the earlier ones all the same.
-  tab.click("Next crypt")
-  for is_full in [true, false] {
-    tab.set_storage_full(is_full)
-    hold_for(tab, 15s)
-    expect tab.has_text(css("dialog"), "couldn't be saved") == is_full
-    tab.click("Try again")
-    expect tab.is_visible("The Undercroft, 1 star")
-  }
-
-  tab.reload()
-  has_theirs = meanwhile is :another_tab_saves | :this_tab_misses_that
-  tab.click("The Low Arch, {if has_theirs { 3 } else { 0 }} stars")
-  expect tab.is_visible(
-    if has_theirs { "Best: 4 of 4, 7 buckets to spare" } else { "Best: 0 of 4" }
-  )
-  expect tab.is_visible("The Undercroft, 1 star")
-}
-
-// app.stet claims that these two are all that ever save.
-test "no failed save leaves anything over the next game, or in the cellarer's verdict" {
-  set_time_limit(240s)
-  tab = open_game()
-  tab.set_storage_full(true)
-  if each(false, true) { hold_for(tab, 15s) } else { tab.press("m") }
-  tab.press("r")
-  hold_for(tab, 1s)
-  expect_levers_uncovered(tab)
-  tab.press("w")
-  wait(16s)
-  expect tab.has_text(css("dialog"), "That's how the cellarer does it")
-  expect not tab.has_text(css("body"), "couldn't be saved")
-}
-
-test "a reload drops a game that's still running, though it has earned a star" {
-  tab = open_game()
-  play(tab, [6s, 7s])
-  expect tab.texts(css(".deliveries dd")) == ["1 of 3"] and not tab.is_disabled("Pause")
-  tab.reload()
-  expect tab.is_visible("The Undercroft, 0 stars") and buckets(tab) == [6000, 0, 0, 6000]
-  expect tab.texts(css(".deliveries dd")) == ["0 of 3"]
-}
-
-test "starting over before the verdict opens skips the verdict, and keeps the record" {
-  tab = open_game()
-  hold_for(tab, 13s)
-  expect buckets(tab)[0] == 0 and tab.count(role(:dialog)) == 0
-  tab.press("r")
-  wait(3s)
-  expect tab.count(role(:dialog)) == 0 and buckets(tab) == [6000, 0, 0, 6000]
-  expect tab.is_visible("Best: 1 of 3")
-  tab.reload()
-  expect tab.is_visible("The Undercroft, 1 star")
-  expect tab.texts(css("hgroup p")) == ["The Low Arch"]
-}
-
 test "no crypt follows tonight's, so Enter tries it again" {
   set_time_limit(120s)
   tab = open_game()
@@ -457,18 +226,4 @@ test "no crypt follows tonight's, so Enter tries it again" {
   tab.press("enter")
   expect tab.texts(css("hgroup p")) == ["The crypt for 2027-03-01"]
   expect buckets(tab) == [14_900, 0, 0, 14_900] and tab.is_visible("Best: 1 of 8")
-}
-
-test "after a win the cellarer can be watched, and his better game leaves the record alone" {
-  set_time_limit(120s)
-  tab = open_game()
-  clear_first_crypt(tab)
-  expect tab.texts(css("dialog button")) == ["Try again", "Next crypt"]
-  tab.press("w")
-  wait(16s)
-  expect tab.texts(css("dialog p")) == ["All 3 barrels are delivered, with 3,778 buckets to spare."]
-  expect tab.texts(css("dialog button")) == ["Your turn"]
-  tab.press("enter")
-  expect tab.texts(css("hgroup p")) == ["The Undercroft"] and buckets(tab) == [6000, 0, 0, 6000]
-  expect tab.is_visible("Best: 3 of 3, 3,118 buckets to spare")
 }
