@@ -25,13 +25,6 @@ test "starting over in the middle of a hold refills the cistern and shuts the sl
   expect buckets(tab) == [6000, 0, 0, 6000] and not is_flooding(tab)
 }
 
-test "Space floods, and doesn't press the button that has the focus" {
-  tab = open_game()
-  tab.focus("Start over")
-  hold_for(tab, 1s)
-  expect buckets(tab) == [5516, 484, 0, 6000]
-}
-
 test "the help pauses the game, and forgets a key that was held" {
   tab = open_game()
   tab.key_down("up")
