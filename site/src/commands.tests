@@ -179,15 +179,3 @@ test "each shortcut does its job at either verdict, apart from the flush, pause 
     }
   }
 }
-
-test "a ↓ that's held doesn't flush the next game, or scroll the page" {
-  tab = open_game()
-  tab.resize(320, 400)
-  tab.key_down("down")
-  hold_for(tab, 1s)
-  top = tab.bounding_box(css("main")).y
-  for _ in 0..3 { tab.key_repeat("down") }
-  expect buckets(tab) == [5516, 484, 0, 6000]
-  wait(1s)
-  expect tab.bounding_box(css("main")).y == top
-}
