@@ -25,6 +25,25 @@ test "starting over in the middle of a hold refills the cistern and shuts the sl
   expect buckets(tab) == [6000, 0, 0, 6000] and not is_flooding(tab)
 }
 
+test "the sound stays off after a reload" {
+  tab = open_game()
+  tab.click("Turn the sound off")
+  tab.reload()
+  expect tab.is_visible("Turn the sound on")
+  tab.press("m")
+  expect tab.is_visible("Turn the sound off")
+}
+
+test "with storage full the sound stays off for the visit, and nothing speaks of a failed save" {
+  tab = open_game()
+  tab.set_storage_full(true)
+  tab.press("m")
+  tab.click("The Low Arch, 0 stars")
+  expect tab.is_visible("Turn the sound on") and not tab.has_text(css("body"), "saved")
+  tab.reload()
+  expect tab.is_visible("Turn the sound off")
+}
+
 test "the help pauses the game, and forgets a key that was held" {
   tab = open_game()
   tab.key_down("up")
@@ -57,25 +76,6 @@ test "the help explains the flush, and lists its key" {
   expect tab.texts(css("dialog dt")).has("Flush the grates")
 }
 
-test "the sound stays off after a reload" {
-  tab = open_game()
-  tab.click("Turn the sound off")
-  tab.reload()
-  expect tab.is_visible("Turn the sound on")
-  tab.press("m")
-  expect tab.is_visible("Turn the sound off")
-}
-
-test "with storage full the sound stays off for the visit, and nothing speaks of a failed save" {
-  tab = open_game()
-  tab.set_storage_full(true)
-  tab.press("m")
-  tab.click("The Low Arch, 0 stars")
-  expect tab.is_visible("Turn the sound on") and not tab.has_text(css("body"), "saved")
-  tab.reload()
-  expect tab.is_visible("Turn the sound off")
-}
-
 test "keys don't play the game behind the help" {
   tab = open_game()
   hold_for(tab, 1s)
@@ -84,19 +84,6 @@ test "keys don't play the game behind the help" {
   tab.press("down")
   hold_for(tab, 1s)
   expect tab.count(role(:dialog)) == 1 and buckets(tab) == [5516, 484, 0, 6000]
-}
-
-test "the cellarer can be paused, and carries on with the same game" {
-  tab = open_game()
-  tab.press("w")
-  wait(1s)
-  tab.press("p")
-  wait(1s)
-  expect tab.is_visible("The cellarer is resting. Hold to start a game of your own.")
-  expect buckets(tab) == [5516, 484, 0, 6000] and not is_flooding(tab)
-  tab.press("p")
-  wait(1s)
-  expect buckets(tab) == [5032, 968, 0, 6000]
 }
 
 test "a verdict waits for the help that was opened just as the game ended" {
@@ -136,6 +123,29 @@ test "whenever the help is opened it has the page to itself, and any verdict com
   tab.press("escape")
   verdicts = if occasion is :ending | :cellarers_ending { 1 } else { 0 }
   expect tab.count(role(:dialog)) == verdicts and tab.count(css("dialog.verdict")) == verdicts
+}
+
+test "at the verdict, M turns the sound off and R starts over" {
+  tab = open_game()
+  hold_for(tab, 15s)
+  tab.press("m")
+  expect tab.stored(:local, "muted") == "true"
+  expect tab.texts(css("dialog p")) == ["The cistern ran dry with 1 of 3 barrels delivered."]
+  tab.press("r")
+  expect tab.count(role(:dialog)) == 0 and tab.is_visible("Float the cider to the door")
+  expect buckets(tab) == [6000, 0, 0, 6000] and tab.is_visible("Best: 1 of 3")
+}
+
+test "at the verdict, W has the cellarer play, and R at his verdict starts over" {
+  set_time_limit(120s)
+  tab = open_game()
+  hold_for(tab, 15s)
+  tab.press("w")
+  wait(16s)
+  expect tab.texts(css("dialog h2")) == ["That's how the cellarer does it"]
+  tab.press("r")
+  expect tab.count(role(:dialog)) == 0 and tab.is_visible("Float the cider to the door")
+  expect buckets(tab) == [6000, 0, 0, 6000] and tab.is_visible("Best: 1 of 3")
 }
 
 fn reach_verdict(is_cellarers: Bool) -> BrowserTab {

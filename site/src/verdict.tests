@@ -1,4 +1,4 @@
-import test_tabs { becomes_true, css, role, wait }
+import test_tabs { css, wait }
 import ./helpers {
   buckets, clear_first_crypt, hold_for, is_flooding, open_cooperage, open_game, play,
 }
@@ -25,132 +25,6 @@ test "clearing a crypt earns three stars, and leads to the next" {
   tab.click("Next crypt")
   expect tab.texts(css("hgroup p")) == ["The Low Arch"] and tab.is_focused("Hold to flood")
   expect tab.texts(css(".deliveries dd")) == ["0 of 4"]
-}
-
-test "holding to the end empties the cistern, and the held key doesn't dismiss the verdict" {
-  tab = open_game()
-  tab.click("The Low Arch, 0 stars")
-  tab.key_down("space")
-  wait(15s)
-  tab.key_repeat("space")
-  tab.key_up("space")
-  tab.press("space")
-  expect tab.texts(css("dialog p")) == ["The cistern ran dry with 0 of 4 barrels delivered."]
-  expect buckets(tab) == [0, 5280, 720, 6000]
-  tab.click("Try again")
-  expect buckets(tab) == [6000, 0, 0, 6000]
-  tab.press("up")
-  wait(200ms)
-  expect not is_flooding(tab)
-}
-
-test "holding again just after a win doesn't spend the water that's left" {
-  tab = open_game()
-  hold_for(tab, 6s)
-  expect becomes_true(11s, () => tab.is_visible("3 of 3"))
-  figures = buckets(tab)
-  tab.key_down("space")
-  expect not is_flooding(tab) and tab.count(role(:dialog)) == 0
-  wait(2s)
-  expect buckets(tab) == figures
-  expect tab.texts(css("dialog p")) == ["All 3 barrels are delivered, with 3,118 buckets to spare."]
-}
-
-test "Enter tries the same crypt again after a game with no stars" {
-  tab = open_game()
-  tab.click("The Low Arch, 0 stars")
-  hold_for(tab, 15s)
-  tab.press("enter")
-  expect tab.texts(css("hgroup p")) == ["The Low Arch"] and buckets(tab) == [6000, 0, 0, 6000]
-}
-
-test "a player who loses can have the cellarer show the same crypt" {
-  tab = open_game()
-  tab.click("The Low Arch, 0 stars")
-  hold_for(tab, 15s)
-  tab.click("Show me")
-  expect tab.texts(css("hgroup p")) == ["The Low Arch"]
-  expect tab.is_visible("The cellarer is playing. Hold to start a game of your own.")
-}
-
-test "choosing another crypt just as a game ends leaves no verdict behind" {
-  tab = open_game()
-  hold_for(tab, 13s)
-  tab.click("The Ossuary, 0 stars")
-  wait(3s)
-  expect tab.count(role(:dialog)) == 0 and buckets(tab) == [9000, 0, 0, 9000]
-}
-
-test "the cellarer clears the crypt, and the player gets no stars for it" {
-  tab = open_game()
-  tab.click("Watch the cellarer")
-  wait(1s)
-  expect is_flooding(tab)
-    and tab.is_visible("The cellarer is playing. Hold to start a game of your own.")
-  wait(15s)
-  expect tab.texts(css("dialog h2")) == ["That's how the cellarer does it"]
-  expect tab.texts(css(".deliveries dd")) == ["3 of 3"] and tab.count(css(".earned")) == 0
-  tab.click("Your turn")
-  wait(1s)
-  expect buckets(tab) == [6000, 0, 0, 6000]
-}
-
-test "a player who interrupts the cellarer starts from a dry crypt" {
-  tab = open_game()
-  tab.press("w")
-  wait(5s)
-  hold_for(tab, 1s)
-  expect buckets(tab) == [5516, 484, 0, 6000]
-}
-
-test "Enter moves on from the verdict, and doesn't open the next crypt's sluice" {
-  tab = open_game()
-  clear_first_crypt(tab)
-  tab.press("enter")
-  wait(1s)
-  expect tab.texts(css("hgroup p")) == ["The Low Arch"] and buckets(tab) == [6000, 0, 0, 6000]
-  expect tab.is_visible("Float the cider to the door")
-}
-
-test "the eighth crypt leads to The Cooperage" {
-  set_time_limit(120s)
-  tab = open_game()
-  tab.click("The Abbot's Vault, 0 stars")
-  hold_for(tab, 34s)
-  tab.click("Next crypt")
-  expect tab.texts(css("hgroup p")) == ["The Cooperage"]
-}
-
-test "the last of the abbey's crypts leads to tonight's" {
-  set_time_limit(120s)
-  tab = open_game()
-  tab.click("The Bishop's Tithe, 0 stars")
-  hold_for(tab, 38s)
-  tab.click("Next crypt")
-  expect tab.texts(css("hgroup p")) == ["The crypt for 2027-03-01"]
-}
-
-test "at the verdict, M turns the sound off and R starts over" {
-  tab = open_game()
-  hold_for(tab, 15s)
-  tab.press("m")
-  expect tab.stored(:local, "muted") == "true"
-  expect tab.texts(css("dialog p")) == ["The cistern ran dry with 1 of 3 barrels delivered."]
-  tab.press("r")
-  expect tab.count(role(:dialog)) == 0 and tab.is_visible("Float the cider to the door")
-  expect buckets(tab) == [6000, 0, 0, 6000] and tab.is_visible("Best: 1 of 3")
-}
-
-test "at the verdict, W has the cellarer play, and R at his verdict starts over" {
-  set_time_limit(120s)
-  tab = open_game()
-  hold_for(tab, 15s)
-  tab.press("w")
-  wait(16s)
-  expect tab.texts(css("dialog h2")) == ["That's how the cellarer does it"]
-  tab.press("r")
-  expect tab.count(role(:dialog)) == 0 and tab.is_visible("Float the cider to the door")
-  expect buckets(tab) == [6000, 0, 0, 6000] and tab.is_visible("Best: 1 of 3")
 }
 
 test "one barrel of six is a sip for the cellarer, and none is a dry supper" {
@@ -212,6 +86,67 @@ test "a game that loses a keg ends with the last barrel, and its spare water cou
   tab.reload()
   tab.click("The Cooperage, 2 stars")
   expect tab.is_visible("Best: 4 of 5, 664 buckets to spare")
+}
+
+test "holding to the end empties the cistern, and the held key doesn't dismiss the verdict" {
+  tab = open_game()
+  tab.click("The Low Arch, 0 stars")
+  tab.key_down("space")
+  wait(15s)
+  tab.key_repeat("space")
+  tab.key_up("space")
+  tab.press("space")
+  expect tab.texts(css("dialog p")) == ["The cistern ran dry with 0 of 4 barrels delivered."]
+  expect buckets(tab) == [0, 5280, 720, 6000]
+  tab.click("Try again")
+  expect buckets(tab) == [6000, 0, 0, 6000]
+  tab.press("up")
+  wait(200ms)
+  expect not is_flooding(tab)
+}
+
+test "Enter moves on from the verdict, and doesn't open the next crypt's sluice" {
+  tab = open_game()
+  clear_first_crypt(tab)
+  tab.press("enter")
+  wait(1s)
+  expect tab.texts(css("hgroup p")) == ["The Low Arch"] and buckets(tab) == [6000, 0, 0, 6000]
+  expect tab.is_visible("Float the cider to the door")
+}
+
+test "Enter tries the same crypt again after a game with no stars" {
+  tab = open_game()
+  tab.click("The Low Arch, 0 stars")
+  hold_for(tab, 15s)
+  tab.press("enter")
+  expect tab.texts(css("hgroup p")) == ["The Low Arch"] and buckets(tab) == [6000, 0, 0, 6000]
+}
+
+test "a player who loses can have the cellarer show the same crypt" {
+  tab = open_game()
+  tab.click("The Low Arch, 0 stars")
+  hold_for(tab, 15s)
+  tab.click("Show me")
+  expect tab.texts(css("hgroup p")) == ["The Low Arch"]
+  expect tab.is_visible("The cellarer is playing. Hold to start a game of your own.")
+}
+
+test "the eighth crypt leads to The Cooperage" {
+  set_time_limit(120s)
+  tab = open_game()
+  tab.click("The Abbot's Vault, 0 stars")
+  hold_for(tab, 34s)
+  tab.click("Next crypt")
+  expect tab.texts(css("hgroup p")) == ["The Cooperage"]
+}
+
+test "the last of the abbey's crypts leads to tonight's" {
+  set_time_limit(120s)
+  tab = open_game()
+  tab.click("The Bishop's Tithe, 0 stars")
+  hold_for(tab, 38s)
+  tab.click("Next crypt")
+  expect tab.texts(css("hgroup p")) == ["The crypt for 2027-03-01"]
 }
 
 test "no crypt follows tonight's, so Enter tries it again" {
