@@ -2,11 +2,12 @@
 """Listens as a steady flood bursts both of The Cooperage's kegs."""
 from support.chromium import open_game
 from support.microphone import MICROPHONE, TONES
+from support.play import choose
 
 
 def tones_of_a_steady_flood(first_script=""):
     with open_game(MICROPHONE + TONES + first_script) as page:
-        page.run("""document.querySelector('[aria-label^="The Cooperage"]').click()""")
+        choose(page, "The Cooperage")
         page.wait_for_text("Dark tuns")
         page.key_down(" ")
         page.wait_for_text("2 kegs burst.")

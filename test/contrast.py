@@ -3,7 +3,7 @@
 import json
 
 from support.chromium import open_game
-from support.play import CLOCK, wait
+from support.play import CLOCK, choose, wait
 
 # Ink is whatever stands well out from a star's background. One that has none can't be seen, and a
 # solid one has ink at its center.
@@ -45,10 +45,6 @@ def expect_stars(page, where, counts):
         assert seen == ["★" * count + "☆" * (3 - count) for count in counts], (theme, where, seen)
 
 
-def choose(page, crypt):
-    page.run(f"document.querySelectorAll('nav button')[{crypt}].click()")
-
-
 def play(page, crypt, turns):
     """Holds and waits in turn, for these numbers of seconds, and then waits for the verdict."""
     choose(page, crypt)
@@ -61,9 +57,9 @@ def play(page, crypt, turns):
 
 def earn_none_and_then_one(page):
     expect_stars(page, "nav", [0] * 13)
-    play(page, 1, [13])
+    play(page, "The Low Arch", [13])
     expect_stars(page, "dialog", [0])
-    play(page, 0, [13])
+    play(page, "The Undercroft", [13])
     expect_stars(page, "dialog", [1])
     page.press("r")
     expect_stars(page, "nav", [1] + [0] * 12)
@@ -71,13 +67,13 @@ def earn_none_and_then_one(page):
 
 def count_any_number_anywhere(page):
     """Goes on to two stars and three, on buttons of each size, whether they're chosen or not."""
-    play(page, 8, [5, 4, 4, 1, 1, 10])
+    play(page, "The Cooperage", [5, 4, 4, 1, 1, 10])
     expect_stars(page, "dialog", [2])
-    play(page, 0, [6, 11])
+    play(page, "The Undercroft", [6, 11])
     expect_stars(page, "dialog", [3])
     for width, height in (1280, 720), (320, 480), (568, 320):
         page.resize(width, height, pixel_ratio=2)
-        for chosen in 0, 8, 12:
+        for chosen in "The Undercroft", "The Cooperage", "Tonight's crypt":
             choose(page, chosen)
             expect_stars(page, "nav", [3, 0, 0, 0, 0, 0, 0, 0, 2, 0, 0, 0, 0])
 

@@ -3,7 +3,7 @@
 import contextlib
 
 from support.chromium import open_game
-from support.play import CLOCK, figures, is_flooding, is_paused, wait
+from support.play import CLOCK, choose, figures, is_flooding, is_paused, wait
 
 EARS = """
   for (const name of ["contextmenu", "pointerup"]) {
@@ -41,7 +41,7 @@ def flush_once_and_carry_on(page):
 
 def begin_flooding(page):
     page.run("document.querySelector('dialog .primary')?.click()")
-    page.run("document.querySelector('nav button').click()")
+    choose(page, "The Undercroft")
     page.key_up(" ")
     page.key_down(" ")
     wait(page, 1)

@@ -1,6 +1,7 @@
 #!/usr/bin/env python3
 """Checks that the picture comes back after the browser has lost it."""
 from support.chromium import open_game
+from support.play import choose
 
 
 def lose(page, canvas):
@@ -35,7 +36,7 @@ with open_game() as page:
     page.call("Emulation.setEmulatedMedia", features=[no_ripples])
     expect_each_canvas_back(page)
 
-    page.run("document.querySelectorAll('nav button')[1].click()")
+    choose(page, "The Low Arch")
     page.key_down(" ")
     page.wait_until("document.querySelector('.in-crypt dd').textContent.length > 2")
     page.press("p")

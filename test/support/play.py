@@ -1,7 +1,9 @@
-"""Plays by a clock that stands still between steps, so that a second is exactly sixty ticks."""
+"""Plays the game, and reads what the page shows."""
+import json
 
 LONGEST_FRAME_MS = 250  # The game takes a longer one for a stall.
 
+# This clock stands still between steps, so that a second is exactly sixty ticks.
 CLOCK = """{
   const waiting = new Map()
   let now = 0, lastId = 0
@@ -22,6 +24,12 @@ def wait(page, seconds):
     page.run("showFrame(0)")  # A game that has just begun counts from its first frame.
     for ms_left in range(round(seconds * 1000), 0, -LONGEST_FRAME_MS):
         page.run(f"showFrame({min(ms_left, LONGEST_FRAME_MS)})")
+
+
+def choose(page, crypt):
+    """Starts a new game in the crypt of this name, however many stars it has."""
+    button = f'nav button[aria-label^="{crypt},"]'
+    page.run(f"document.querySelector({json.dumps(button)}).click()")
 
 
 def figures(page):
