@@ -4,6 +4,7 @@ import ./helpers { buckets, clear_first_crypt, hold_for, open_cooperage, open_ga
 import ./rules/barrels { Kind }
 import ./rules/cellarer { Cellarer }
 import ./rules/crypt { brim, door_x }
+import ./rules/helpers as rule_helpers { level_number }
 import ./rules/levels
 
 with test_tabs
@@ -140,7 +141,7 @@ test "as the cellarer plays, every barrel keeps its colors and every band shows 
   set_time_limit(120s)
 
   // These have the widest band, a queue that's longer than a band, and the narrowest bands.
-  level = levels.all[each(0, 2, 6)]
+  level = level_number(each(1, 3, 7))
   var game = Game(level), cellarer = Cellarer()
   tab = open_game()
   apple = apple_color(tab)

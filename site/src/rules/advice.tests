@@ -2,24 +2,30 @@ import ./barrels { keg, plain, tun }
 import ./cellarer
 import ./crypt { Crypt, Wall }
 import ./game { Level }
-import ./levels
+import ./helpers {
+  abbots_vault, cooperage, level_numbers, low_arch, run_seconds, run_ticks, undercroft,
+}
 
-fn run(edit game: Game, seconds: Int, is_sluice_open: Bool) -> Text {
-  for _ in 0..seconds * 60 { game.tick(is_sluice_open) }
+fn advice_after(edit game: Game, seconds: Int, is_sluice_open: Bool) -> Text {
+  run_seconds(edit game, seconds, is_sluice_open)
   advise(game)
 }
 
 test "the advice follows the barrels over a high wall and under a low arch" {
-  var game = Game(levels.all[1])
+  var game = Game(low_arch)
   expect advise(game) == "Too shallow for the first wall. Hold to raise the water."
-  expect run(edit game, 7, true) == "The first wall is clear. Keep the water in its green band."
-  expect run(edit game, 4, false) == "Too high for the second arch. Let go, and it will drain."
-  expect run(edit game, 4, false) == "The second wall is clear. Keep the water in its green band."
-  expect run(edit game, 4, false) == "Every wall is behind them. Let them drift to the door."
+  expect advice_after(edit game, 7, true)
+    == "The first wall is clear. Keep the water in its green band."
+  expect advice_after(edit game, 4, false)
+    == "Too high for the second arch. Let go, and it will drain."
+  expect advice_after(edit game, 4, false)
+    == "The second wall is clear. Keep the water in its green band."
+  expect advice_after(edit game, 4, false)
+    == "Every wall is behind them. Let them drift to the door."
 }
 
 test "a barrel that's aground in the last chamber needs water" {
-  var stranded = Game(Level { ..levels.all[0], barrels: [plain(800)] })
+  var stranded = Game(Level { ..undercroft, barrels: [plain(800)] })
   while stranded.barrels[0].x == 800 {
     expect advise(stranded) == "The barrels are aground short of the door. Hold to float them."
     stranded.tick(true)
@@ -30,13 +36,13 @@ test "a barrel that's aground in the last chamber needs water" {
 
 test "the advice names the wall that's ahead of the barrel" {
   for (x, name) in [(550, "third"), (700, "fourth"), (900, "fifth")] {
-    waiting = Game(Level { ..levels.all[7], barrels: [plain(x)] })
+    waiting = Game(Level { ..abbots_vault, barrels: [plain(x)] })
     expect advise(waiting) == "Too shallow for the {name} wall. Hold to raise the water."
   }
 }
 
 test "a tun is aground short of the door, though the kegs on either side of it are afloat" {
-  var game = Game(Level { ..levels.all[0], barrels: [keg(900), tun(800), keg(700)] })
+  var game = Game(Level { ..undercroft, barrels: [keg(900), tun(800), keg(700)] })
   while game.water.levels[1] < 35 {
     expect advise(game) == "The barrels are aground short of the door. Hold to float them."
     game.tick(true)
@@ -46,18 +52,19 @@ test "a tun is aground short of the door, though the kegs on either side of it a
 }
 
 test "a tun that's been delivered needs no water" {
-  var game = Game(Level { ..levels.all[0], barrels: [tun(crypt.door_x), keg(700)] })
+  var game = Game(Level { ..undercroft, barrels: [tun(crypt.door_x), keg(700)] })
   while game.water.levels[1] < 13 { game.tick(true) }
   expect advise(game) == "Every wall is behind them. Let them drift to the door."
 }
 
 test "the advice is for the next barrel to cross, and not for the one behind it" {
   // This wall is clear from 73 for a keg, and from 95 for a tun.
-  var keg_first = Game(Level { ..levels.all[0], barrels: [keg(100), tun(40)] })
-  var tun_first = Game(Level { ..levels.all[0], barrels: [tun(100), keg(40)] })
-  expect run(edit keg_first, 4, true)
+  var keg_first = Game(Level { ..undercroft, barrels: [keg(100), tun(40)] })
+  var tun_first = Game(Level { ..undercroft, barrels: [tun(100), keg(40)] })
+  expect advice_after(edit keg_first, 4, true)
     == "The first wall is clear. Keep the water in its green band."
-  expect run(edit tun_first, 4, true) == "Too shallow for the first wall. Hold to raise the water."
+  expect advice_after(edit tun_first, 4, true)
+    == "Too shallow for the first wall. Hold to raise the water."
 }
 
 // Each of these kegs lies on a wall. The first wall's arch is at 100.
@@ -66,27 +73,25 @@ fn two_kegs(second_arch: crypt.Height) -> Game {
     Wall { at: 5, top: 72, arch: 100 },
     Wall { at: 10, top: 72, arch: second_arch },
   ]
-  Game(Level {
-    ..levels.all[0],
-    crypt: Crypt { walls, grates: [0] },
-    barrels: [keg(475), keg(225)],
-  })
+  Game(Level { ..undercroft, crypt: Crypt { walls, grates: [0] }, barrels: [keg(475), keg(225)] })
 }
 
 test "the warning is for the most strained keg, and then for the one nearest the door" {
   for (second_arch, name) in [(99, "second"), (100, "second"), (101, "first")] {
     var game = two_kegs(second_arch)
-    expect run(edit game, 5, true) == "A keg is cracking under the {name} arch. Let go!"
+    expect advice_after(edit game, 5, true) == "A keg is cracking under the {name} arch. Let go!"
     expect game.barrels.all(it => it.strain > 0)
   }
 }
 
 test "the warning stops when the keg is free, or has burst" {
-  var game = Game(levels.all[8])
-  expect run(edit game, 5, true) == "A keg is cracking under the first arch. Let go!"
+  var game = Game(cooperage)
+  expect advice_after(edit game, 5, true) == "A keg is cracking under the first arch. Let go!"
   var held = copy game
-  expect run(edit game, 2, false) == "The first wall is clear. Keep the water in its green band."
-  expect run(edit held, 2, true) == "The second wall is clear. Keep the water in its green band."
+  expect advice_after(edit game, 2, false)
+    == "The first wall is clear. Keep the water in its green band."
+  expect advice_after(edit held, 2, true)
+    == "The second wall is clear. Keep the water in its green band."
 }
 
 // This works each wall's band out afresh, from the barrels' measures.
@@ -108,10 +113,10 @@ fn check_advice(game: Game) {
 }
 
 test "the advice is true however a deep crypt is played" (turns: List<u8>) {
-  for level in levels.all[8..] {
+  for level in level_numbers(9, 12) {
     var game = Game(level), monk = cellarer.Cellarer()
     for turn, ticks in turns {
-      for _ in 0..ticks { game.tick(turn % 2 == 0) }
+      run_ticks(edit game, ticks, turn % 2 == 0)
       check_advice(game)
     }
 

@@ -1,16 +1,16 @@
 import ./crypt { Crypt }
+import ./helpers { flooded_to }
 
 // There's one wall, at 250. A plain barrel can cross it while the level is from 53 to 83.
-fn flooded_to(level: Int) -> Water {
-  var water = Water(Crypt { walls: [Wall { at: 5, top: 30, arch: 100 }], grates: [0] }, 10_000)
-  while water.levels[0] < level { _ = water.pour() }
-  water
+fn water_at(level: Int) -> Water {
+  crypt = Crypt { walls: [Wall { at: 5, top: 30, arch: 100 }], grates: [0] }
+  flooded_to(level, Water(crypt, 10_000))
 }
 
 fn after_drifting(level: Int, inches: Int, take barrels: List<Barrel>) -> List<Place> {
   require are_in_line(barrels)
 
-  water = flooded_to(level)
+  water = water_at(level)
   for _ in 0..inches { drift(water, edit barrels) }
   barrels.map(it => it.x)
 }
@@ -31,17 +31,17 @@ test "barrels queue behind one that's stopped" {
   places = after_drifting(90, 300, [150, 90, 30].map(plain))
   expect places == [212, 164, 116]
   barrels = places.map(plain)
-  expect motion(flooded_to(90), barrels, 0) == :stopped(:too_high)
-  expect motion(flooded_to(40), barrels, 0) == :stopped(:too_shallow)
-  expect motion(flooded_to(90), barrels, 1) == :queued
+  expect motion(water_at(90), barrels, 0) == :stopped(:too_high)
+  expect motion(water_at(40), barrels, 0) == :stopped(:too_shallow)
+  expect motion(water_at(90), barrels, 1) == :queued
 }
 
 test "a barrel that's caught on a wall stays between the wall and its arch" {
   expect after_drifting(40, 10, [plain(260)]) == [260]
-  expect keel_height(flooded_to(40), plain(260)) == 30
+  expect keel_height(water_at(40), plain(260)) == 30
   expect after_drifting(200, 10, [plain(260)]) == [260]
-  expect keel_height(flooded_to(200), plain(260)) == 62
-  expect keel_height(flooded_to(200), plain(212)) == 178
+  expect keel_height(water_at(200), plain(260)) == 62
+  expect keel_height(water_at(200), plain(212)) == 178
 }
 
 test "a delivered barrel doesn't block the door" {
@@ -61,7 +61,7 @@ test "a tun and a keg each cross in their own band, and stop with an end against
 }
 
 test "a tun and a keg are each caught until their own length is past the wall" {
-  high = flooded_to(200)
+  high = water_at(200)
   expect [tun(295), tun(296), keg(279), keg(280)].map(it => keel_height(high, it))
     == [46, 166, 74, 188]
   expect [tun(295), tun(296), keg(279), keg(280)].map(it => after_drifting(200, 1, [it])[0])

@@ -1,29 +1,28 @@
 import time { Date }
 import ./barrels
 import ./crypt { Crypt, Wall }
+import ./helpers { game_in, level_number, level_numbers, run_ticks, run_until }
 import ./levels
 import ./nightly
 
 // The first wall, at 250, is clear from 123 to 183. The second, at 500, is clear from 53 to 83.
-fn flooded_to(level: Int, places: [barrels.Place]) -> Game {
+fn held_until(second_depth: Int, places: [barrels.Place]) -> Game {
   walls: List<Wall> = [Wall { at: 5, top: 100, arch: 200 }, Wall { at: 10, top: 30, arch: 100 }]
-  crypt = Crypt { walls, grates: [0, 1, 2] }
-  var game =
-    Game(Level { name: "Test", hint: "", crypt, cistern: 9000, barrels: places.map(barrels.plain) })
-  while game.water.levels[1] < level { game.tick(true) }
+  var game = game_in(Crypt { walls, grates: [0, 1, 2] }, places.map(barrels.plain), cistern: 9000)
+  _ = run_until(edit game, true, it => it.water.levels[1] >= second_depth)
   game
 }
 
 test "minding the bands, he starts with the barrel that has furthest to go" {
-  expect chamber_by_the_bands(flooded_to(0, [450, 100])) == 0
-  expect chamber_by_the_bands(flooded_to(0, [700, 450])) == 1
-  expect chamber_by_the_bands(flooded_to(0, [700])) == 2
+  expect chamber_by_the_bands(held_until(0, [450, 100])) == 0
+  expect chamber_by_the_bands(held_until(0, [700, 450])) == 1
+  expect chamber_by_the_bands(held_until(0, [700])) == 2
 }
 
 test "he stops a rising flood to let a barrel under a low arch" {
-  game = flooded_to(60, [450, 100])
+  game = held_until(60, [450, 100])
   expect chamber_by_the_bands(game) == 1 and not wants_water(game)
-  expect wants_water(flooded_to(60, [100]))
+  expect wants_water(held_until(60, [100]))
 }
 
 test "he moves his hand at most five times a second, and a player who copies him wins" {
@@ -45,11 +44,11 @@ test "he moves his hand at most five times a second, and a player who copies him
 }
 
 test "he delivers every keg without a crack" {
-  expect play(levels.all[each(8..12)]).barrels.all(it => it.is_delivered() and it.strain == 0)
+  expect play(level_number(each(9..=12))).barrels.all(it => it.is_delivered() and it.strain == 0)
 }
 
 test "he clears the last four crypts with 192, 1,203, 1,697 and 1,719 buckets to spare" {
-  games = levels.all[8..].map(play)
+  games = level_numbers(9, 12).map(play)
   expect games.all(game => game.is_won())
   expect games.map(game => game.water.cistern) == [192, 1203, 1697, 1719]
 }
@@ -58,7 +57,7 @@ fn play_by(level: Level, ticks_per_move: Int, should_hold: fn(Game) -> Bool) -> 
   var game = Game(level)
   for _ in 0..patience_ticks / ticks_per_move {
     is_holding = should_hold(game)
-    for _ in 0..ticks_per_move { game.tick(is_holding) }
+    run_ticks(edit game, ticks_per_move, is_holding)
   }
 
   game
@@ -75,16 +74,16 @@ fn take_the_hint(game: Game) -> Bool {
 }
 
 test "minding only the bands costs a keg in each of the last three crypts" {
-  expect play_by(levels.all[each(9..12)], reaction_ticks, mind_the_bands).bursts() > 0
+  expect play_by(level_number(each(10..=12)), reaction_ticks, mind_the_bands).bursts() > 0
 }
 
 test "obeying the caption, warnings and all, clears neither of the last two" {
-  game = play_by(levels.all[each(10..12)], each(6, 12, 20), obey_the_caption)
+  game = play_by(level_number(each(11..=12)), each(6, 12, 20), obey_the_caption)
   expect game.is_over() and not game.is_won()
 }
 
 test "the hints' plan clears the last three, even for a slow hand that can't see ahead" {
-  expect play_by(levels.all[each(9..12)], each(6, 12, 20), take_the_hint).is_won()
+  expect play_by(level_number(each(10..=12)), each(6, 12, 20), take_the_hint).is_won()
 }
 
 fn mix(edit hash: Int, numbers: [Int]) {
@@ -106,12 +105,12 @@ fn fingerprint(level: Level) -> Int {
 
 // These numbers were taken before there were any tuns or kegs.
 test "the first eight crypts, and his games in them, stay the same to the tick" {
-  expect levels.all[..8].map(fingerprint)
+  expect level_numbers(1, 8).map(fingerprint)
     == [204674830, 869411619, 461771710, 809528644, 304032684, 879780379, 276797705, 350543409]
 }
 
 test "the crypts with kegs, and his games in them, stay the same to the tick" {
-  expect levels.all[8..].map(fingerprint) == [944319346, 3566238, 746747489, 170741570]
+  expect level_numbers(9, 12).map(fingerprint) == [944319346, 3566238, 746747489, 170741570]
 }
 
 test "a year of nightly crypts, and his games in them, stay the same to the tick" {

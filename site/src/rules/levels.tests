@@ -1,5 +1,9 @@
 import ./cellarer
 import ./game { Game }
+import ./helpers {
+  cooperage, depths, level_number, level_numbers, needles_eye, night_stair, run_seconds, run_ticks,
+  run_until, undercroft,
+}
 
 test "the cellarer clears every crypt before its cistern is empty" {
   game = cellarer.play(all[each(0..all.size)])
@@ -42,34 +46,36 @@ fn tightest_gap(level: Level) -> Int {
 }
 
 test "each of the last three crypts has every kind, and at most a quarter more water than he uses" {
-  level = all[each(9..12)]
+  level = level_number(each(10..=12))
   expect barrels.Kind.all.all(kind => level.barrels.any(it => it.kind == kind))
   expect level.crypt.walls.size >= 3 and level.barrels.size >= 7
   expect level.cistern * 4 <= water_used(level) * 5
 }
 
 test "each of them has more walls and barrels than the one before it, and a tighter arch" {
-  for i in 9..12 {
-    (easier, harder) = (all[i - 1], all[i])
+  for number in 10..=12 {
+    (easier, harder) = (level_number(number - 1), level_number(number))
     expect harder.crypt.walls.size > easier.crypt.walls.size
     expect harder.barrels.size > easier.barrels.size and tightest_gap(harder) < tightest_gap(easier)
   }
 
   // This is each cistern, as a percentage of the water that he uses.
-  expect all[9..].map(level => level.cistern * 100 / water_used(level)) == [123, 117, 111]
+  expect level_numbers(10, 12).map(level => level.cistern * 100 / water_used(level))
+    == [123, 117, 111]
 }
-
-const cooperage = all[8]
 
 fn in_cooperage(seconds: [Int]) -> Game { played(cooperage, seconds) }
 
 // Holds and waits in turn, for these numbers of seconds.
 fn played(level: Level, seconds: [Int]) -> Game {
   var game = Game(level)
-  for turn, length in seconds {
-    for _ in 0..length * 60 { game.tick(turn % 2 == 0) }
-  }
+  for turn, length in seconds { run_seconds(edit game, length, turn % 2 == 0) }
 
+  game
+}
+
+fn flushed(take game: Game) -> Game {
+  game.flush()
   game
 }
 
@@ -85,16 +91,6 @@ fn band(game: Game, wall_index: Int) -> (Int, Int) {
   wall = game.water.crypt.walls[wall_index]
   kind = game.band_kind(wall)
   (kind.lowest_level(wall), kind.highest_level(wall))
-}
-
-// Returns how many ticks that took.
-fn run_until(edit game: Game, is_sluice_open: Bool, is_done: fn(Game) -> Bool) -> Int {
-  for ticks in 0..10_000 {
-    if is_done(game) { return ticks }
-    game.tick(is_sluice_open)
-  }
-
-  panic("that never happened")
 }
 
 test "a shallow flood in The Cooperage floats everything but the tuns" {
@@ -125,7 +121,7 @@ test "holding throughout The Cooperage bursts a keg under each arch" {
 test "strain from two arches adds up to a burst" {
   var game = in_cooperage([5, 4, 4, 1])
   expect game.barrels[2].strain == 91
-  for _ in 0..60 { game.tick(true) }
+  run_ticks(edit game, 60, true)
   _ = run_until(edit game, false, it => it.is_over())
   expect game.barrels[2].is_burst() and game.barrels[2].is_crossing(cooperage.crypt.walls[1])
   expect game.delivered() == 4 and game.water.cistern == 180
@@ -142,45 +138,32 @@ test "a keg can burst after the sluice is shut, and the barrels behind it go on"
 test "a flush frees a keg that's a little too high, and its strain stops where it was" {
   var game = in_cooperage([5])
   before = copy game.barrels
-  expect game.water.levels == [110, 110, 110]
+  expect depths(game) == [110, 110, 110]
   game.flush()
-  expect game.water.levels == [98, 98, 98] and game.barrels == before and places(game)[2] == 500
-  for _ in 0..120 { game.tick(false) }
+  expect depths(game) == [98, 98, 98] and game.barrels == before and places(game)[2] == 500
+  run_ticks(edit game, 120, false)
   expect strains(game) == [0, 0, 25, 0, 0] and figures(game) == [2580, 1764, 656]
 }
 
 test "a flush doesn't save a keg that's far too high" {
   var game = in_cooperage([6])
-  expect game.water.levels == [131, 131, 131]
+  expect depths(game) == [131, 131, 131]
   game.flush()
-  expect game.water.levels == [119, 119, 119]
+  expect depths(game) == [119, 119, 119]
   expect run_until(edit game, false, it => it.barrels[2].is_burst()) == 395 - 6 * 60
 }
 
 test "a flush leaves a shallow crypt dry" {
   var game = in_cooperage([1, 4])
-  expect game.water.levels == [6, 0, 0] and figures(game) == [4520, 60, 420]
+  expect depths(game) == [6, 0, 0] and figures(game) == [4520, 60, 420]
   game.flush()
-  expect game.water.levels == [0, 0, 0] and figures(game) == [4520, 0, 480]
+  expect depths(game) == [0, 0, 0] and figures(game) == [4520, 0, 480]
 }
 
 test "a flush lowers The Undercroft's chambers alike, whether they're joined or apart" {
   (seconds, before, after) = each((3, [66, 66], [54, 54]), (2, [60, 28], [48, 16]))
-  var game = Game(all[0])
-  for _ in 0..seconds * 60 { game.tick(true) }
-  expect game.water.levels.map(it => Int(it)) == before
-  game.flush()
-  expect game.water.levels.map(it => Int(it)) == after
-}
-
-const night_stair = all[2]
-const needles_eye = all[6]
-
-fn depths(game: Game) -> List<Int> { game.water.levels.map(it => Int(it)) }
-
-fn flushed(take game: Game) -> Game {
-  game.flush()
-  game
+  game = played(undercroft, [seconds])
+  expect depths(game) == before and depths(flushed(game)) == after
 }
 
 test "a flush leaves The Night Stair's third chamber alone while it tops neither wall" {

@@ -1,12 +1,8 @@
-import ./crypt { Wall }
+import ./helpers { three_chambers }
 
-// The chambers are 4, 6 and 12 bays wide.
-fn three_chambers(first_top: Height, second_top: Height, total: Buckets = 10_000) -> Water {
-  walls: List<Wall> = [
-    Wall { at: 4, top: first_top, arch: brim },
-    Wall { at: 10, top: second_top, arch: brim },
-  ]
-  Water(Crypt { walls, grates: [0] }, total)
+// The chambers are 4, 6 and 12 bays wide, and only the first has a grate.
+fn dry_crypt(first_top: Height, second_top: Height, total: Buckets = 10_000) -> Water {
+  Water(three_chambers((first_top, second_top), [0]), total)
 }
 
 fn pour_until(edit water: Water, used: Int) {
@@ -14,7 +10,7 @@ fn pour_until(edit water: Water, used: Int) {
 }
 
 test "water fills each chamber, spills into the next, and then rises in all of them" {
-  var water = three_chambers(30, 10)
+  var water = dry_crypt(30, 10)
   pour_until(edit water, 120)
   expect water.levels == [30, 0, 0]
   pour_until(edit water, 120 + 60 + 24)
@@ -27,7 +23,7 @@ test "water fills each chamber, spills into the next, and then rises in all of t
 }
 
 test "chambers drain together only until their wall comes out of the water" {
-  var water = three_chambers(10, 30)
+  var water = dry_crypt(10, 30)
   pour_until(edit water, 22 * 40)
   for _ in 0..20 { _ = water.sink(0) }
   expect water.levels == [20, 20, 30]
@@ -37,7 +33,7 @@ test "chambers drain together only until their wall comes out of the water" {
 }
 
 test "water falls only over a wall whose far side is lower" {
-  var steps = three_chambers(30, 10), drowned = three_chambers(10, 30)
+  var steps = dry_crypt(30, 10), drowned = dry_crypt(10, 30)
   pour_until(edit steps, 204)
   pour_until(edit drowned, 324)
   expect steps.levels == [30, 10, 2] and steps.spilling_walls() == [0, 1]
@@ -45,20 +41,20 @@ test "water falls only over a wall whose far side is lower" {
 }
 
 test "a full crypt overflows into the drain" {
-  var water = three_chambers(10, 30)
+  var water = dry_crypt(10, 30)
   pour_until(edit water, 10_000)
   expect water.levels == [240, 240, 240] and water.drain == 10_000 - 22 * 240
 }
 
 test "dregs that can't make an inch run to the drain" {
-  var water = three_chambers(10, 30, total: 11)
+  var water = dry_crypt(10, 30, total: 11)
   pour_until(edit water, 11)
   expect water.levels == [2, 0, 0] and water.drain == 3
   expect water.pour() == 0
 }
 
 test "the cistern's last buckets aren't wasted if they make exactly an inch" {
-  var water = three_chambers(10, 30, total: 12)
+  var water = dry_crypt(10, 30, total: 12)
   pour_until(edit water, 12)
   expect water.levels == [3, 0, 0] and water.drain == 0
 }
@@ -70,7 +66,7 @@ test "any moves keep the total, and leave no water heaped over a wall" (
   second_top: Height,
   moves: List<Move>,
 ) {
-  var water = three_chambers(first_top, second_top)
+  var water = dry_crypt(first_top, second_top)
   for move in moves {
     match move {
       :pour(inches) => for _ in 0..inches { _ = water.pour() }
