@@ -64,6 +64,7 @@ pub fn stored_text(bests: [Best]) -> Text {
     counts = "\"delivered\":{score.delivered},\"barrels\":{score.barrels}"
     "\"{crypt}\":\{{counts},\"buckets_left\":{score.buckets_left}}"
   })
+
   `{"best":{` + entries.join(",") + "}}"
 }
 
