@@ -1,7 +1,8 @@
 // A game in one crypt. It advances in fixed ticks, whose only input is whether the sluice is
 // open. Once in a game, the grates can be flushed between two of them.
-import ./barrels { Barrel, Kind, Passage, are_in_line, has_clearance, has_room, is_pinned }
-import ./crypt { Crypt, Wall, bays, brim, door_x, wall_thickness }
+import ./barrels { Barrel, Kind, Passage, are_in_line, is_pinned }
+import ./crypt { Crypt, Wall, bays, door_x, wall_thickness }
+import ./laws
 import ./water { Buckets, Water }
 
 pub const ticks_per_second = 60
@@ -91,96 +92,40 @@ pub fn Game.passage(self, wall_index: Int) -> Passage {
 pub fn Game.tick(edit self, is_sluice_open: Bool) {
   claim never panics
   claim terminates
+
+  // Here are the brief's three rules. The first two rest on `Water`'s own claims, which add up its
+  // buckets, and keep it level over any wall that it tops.
+  //
+  // 1. The cistern, the crypt and the drain always total the same whole number of buckets.
   claim @water.total == old @water.total and @water.crypt == old @water.crypt
-  claim @has_flushed == old @has_flushed
 
-  // Nothing happens once the cistern is empty, and a game with no barrels left keeps its water.
+  // 2. Chambers share a level only while the water tops the wall between them.
+  claim laws.rises_only_over_walls(old @water, @water)
+  claim laws.falls_only_by_grates(old @water, @water)
+
+  // 3. A barrel passes only with clearance both above and below.
+  claim laws.passes_only_with_clearance(@water, old @barrels, @barrels)
+
+  // A game that's over stays as it ended. Until then, the water and the barrels have to move.
   claim if old @is_over() { identical(self, old self) }
-
-  // Only holding the sluice open spends water, and none ever comes back.
-  claim @water.cistern <= old @water.cistern
-  claim is_sluice_open or @water.cistern == old @water.cistern
-
-  // Holding never lowers a chamber, and letting go never raises one.
-  claim every i, level in old @water.levels {
-    if is_sluice_open { @water.levels[i] >= level } else { @water.levels[i] <= level }
-  }
-
-  // An open sluice lets in its rate, give or take its lead, and the grates wait.
-  claim if is_sluice_open and not old @is_over() {
-    old @water.cistern - @water.cistern == sluice_rate + @sluice_lead - old @sluice_lead
-      and @grate_leads == old @grate_leads
-  }
-
-  // What's let in stays in the crypt, unless that's full or it's the last of the cistern.
-  claim if is_sluice_open and @water.drain != old @water.drain {
-    @water.cistern == 0 or @water.levels.all(level => level == brim)
-  }
-
-  // With the sluice shut, the grates let out their rate in the same way, or less if one runs dry.
-  claim if not is_sluice_open and not old @is_over() {
-    drained = @water.drain - old @water.drain
-    due = @grate_leads.size * grate_rate + @grate_leads.sum() - (old @grate_leads).sum()
-    @sluice_lead == old @sluice_lead
-      and if are_grates_wet(@water) { drained == due } else { drained <= due }
-  }
-
-  // A grate waits only until its lead is used up, and then lowers its chamber unless that's dry.
-  claim if not is_sluice_open and not old @is_over() {
-    every grate, chamber in @water.crypt.grates {
-      @grate_leads[grate] == (old @grate_leads)[grate] - grate_rate
-        or @water.levels[chamber] < max((old @water.levels)[chamber], 1)
+  claim old @is_over()
+    or if is_sluice_open {
+      laws.only_fills(old @water, @water) and sluice_keeps_pace(old self, self)
+    } else {
+      laws.only_drains(old @water, @water) and grates_keep_pace(old self, self)
     }
-  }
 
-  claim falls_only_by_grates(old @water, @water)
+  claim old @is_over() or laws.drifts_when_free(@water, old @barrels, @barrels)
+  claim old @is_over() or laws.strains_when_pinned(@water, old @barrels, @barrels)
 
-  // Water reaches a chamber only once it's at the top of every wall on the way from the sluice.
-  claim every i, level in old @water.levels {
-    if @water.levels[i] > level {
-      every wall in 0..i { @water.levels[wall] >= @water.crypt.walls[wall].top }
-    }
-  }
-
-  // No barrel is lost, changes its kind, goes backward, jumps, or moves without clearance.
-  claim @barrels.size == old @barrels.size
-  claim every i, barrel in old @barrels { @barrels[i].kind == barrel.kind }
-  claim every i, barrel in old @barrels {
-    @barrels[i].x == barrel.x or (@barrels[i].x == barrel.x + 1 and has_clearance(@water, barrel))
-  }
-
-  // Until the game is over, every barrel that has room and clearance does move.
-  claim every i, barrel in old @barrels {
-    is_free =
-      barrel.is_in_crypt() and has_room(old @barrels, @barrels, i) and has_clearance(@water, barrel)
-    if is_free and not old @is_over() { @barrels[i].x == barrel.x + 1 }
-  }
-
-  // Strain never heals, and grows by one in just the ticks that end with that keg pinned.
-  claim every i, barrel in old @barrels {
-    ends_pinned = not old @is_over() and is_pinned(@water, Barrel { ..barrel, x: @barrels[i].x })
-    @barrels[i].strain == barrel.strain + if ends_pinned { 1 } else { 0 }
-  }
-
-  // Only a keg bursts, and at exactly its 120th such tick.
+  // Only a keg bursts, and at exactly its 120th pinned tick.
   claim every barrel in @barrels {
     barrel.is_burst() == (barrel.kind == :keg and barrel.strain == 120)
   }
 
-  // No keg is harmed in the open, or while it waits against the face of a wall.
-  claim every i, barrel in @barrels {
-    is_off_the_walls = every wall in @water.crypt.walls {
-      barrel.front() <= wall.x() - wall_thickness / 2
-        or barrel.back() >= wall.x() + wall_thickness / 2
-    }
-
-    if is_off_the_walls { barrel.strain == (old @barrels)[i].strain }
-  }
-
-  // A barrel that's been delivered, or has burst, stays just as it is.
-  claim every i, barrel in old @barrels {
-    if barrel.is_delivered() or barrel.is_burst() { @barrels[i] == barrel }
-  }
+  claim laws.harms_none_off_the_walls(@water, old @barrels, @barrels)
+  claim laws.delivered_and_burst_are_final(old @barrels, @barrels)
+  claim @has_flushed == old @has_flushed
 
   if @is_over() { return }
   if is_sluice_open {
@@ -215,7 +160,7 @@ pub fn Game.flush(edit self) {
   }
 
   // Walls hold water back, just as in a tick. What's cut off from every grate stays where it is.
-  claim falls_only_by_grates(old @water, @water)
+  claim laws.falls_only_by_grates(old @water, @water)
   claim every i, level in old @water.levels {
     pool = (old @water).pool_around(i)
     @water.levels[i] == level or any grate in @water.crypt.grates { pool.has(grate) }
@@ -239,18 +184,6 @@ pub fn Game.flush(edit self) {
   @has_flushed = true
 }
 
-spec fn are_grates_wet(water: Water) -> Bool {
-  every chamber in water.crypt.grates { water.levels[chamber] > 0 }
-}
-
-// Water leaves only through a grate, and only over the walls that it tops. Whatever lowers the
-// water in a game has to claim this.
-spec fn falls_only_by_grates(before: Water, after: Water) -> Bool {
-  after.levels.size == before.levels.size and every i, level in before.levels {
-    if after.levels[i] < level { after.crypt.can_drain_to(i, after.levels[i]) }
-  }
-}
-
 fn flood(edit water: Water, edit lead: Int) {
   lead -= sluice_rate
   while lead < 0 and water.cistern > 0 { lead += water.pour() }
@@ -266,4 +199,26 @@ fn ebb(edit water: Water, edit leads: List<Int>) {
       leads[grate] = max(leads[grate] + drained, 0)
     }
   }
+}
+
+// An open sluice lets in its rate, give or take its lead, and the grates wait.
+spec fn sluice_keeps_pace(before: Game, after: Game) -> Bool {
+  spent = before.water.cistern - after.water.cistern
+  spent == sluice_rate + after.sluice_lead - before.sluice_lead
+    and after.grate_leads == before.grate_leads
+}
+
+// With the sluice shut, the grates let out their rate in the same way, or less if one runs dry.
+// Each waits only until its lead is used up, and then lowers its chamber unless that's dry.
+spec fn grates_keep_pace(before: Game, after: Game) -> Bool {
+  drained = after.water.drain - before.water.drain
+  due = after.grate_leads.size * grate_rate + after.grate_leads.sum() - before.grate_leads.sum()
+  are_all_wet = every chamber in after.water.crypt.grates { after.water.levels[chamber] > 0 }
+  after.water.crypt == before.water.crypt
+    and after.sluice_lead == before.sluice_lead
+    and (if are_all_wet { drained == due } else { drained <= due })
+    and every grate, chamber in after.water.crypt.grates {
+      after.grate_leads[grate] == before.grate_leads[grate] - grate_rate
+        or after.water.levels[chamber] < max(before.water.levels[chamber], 1)
+    }
 }
