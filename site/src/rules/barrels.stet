@@ -168,7 +168,7 @@ pub fn drift(water: Water, edit barrels: List<Barrel>) {
 }
 
 // Whether any part of a barrel is over any part of this wall.
-spec fn is_over(wall: Wall, barrel: Barrel) -> Bool {
+spec fn is_over_wall(wall: Wall, barrel: Barrel) -> Bool {
   (barrel.x - wall.at * bay).abs() * 2 < barrel.kind.length + wall_thickness
 }
 
@@ -185,7 +185,7 @@ pub fn keel_height(water: Water, barrel: Barrel) -> Int {
   spec height = barrel.kind.draft + barrel.kind.freeboard
   claim result >= 0
   claim every wall in water.crypt.walls {
-    if is_over(wall, barrel) and wall.top + height <= wall.arch {
+    if is_over_wall(wall, barrel) and wall.top + height <= wall.arch {
       wall.top <= result and result + height <= wall.arch
     }
   }
@@ -193,7 +193,9 @@ pub fn keel_height(water: Water, barrel: Barrel) -> Int {
   // One that has clearance floats at its draft, and so does one in the open, unless it's aground.
   spec afloat = water.levels[water.crypt.chamber_at(barrel.x)] - barrel.kind.draft
   claim if has_clearance(water, barrel) { result == afloat }
-  claim if not water.crypt.walls.any(wall => is_over(wall, barrel)) { result == max(afloat, 0) }
+  claim if not water.crypt.walls.any(wall => is_over_wall(wall, barrel)) {
+    result == max(afloat, 0)
+  }
 
   floating = level_at(water, barrel.x) - barrel.kind.draft
   wall_index = wall_under(water, barrel) else return max(floating, 0)
@@ -207,7 +209,7 @@ pub spec fn is_pinned(water: Water, barrel: Barrel) -> Bool {
   top = water.levels[water.crypt.chamber_at(barrel.x)] + barrel.kind.freeboard
   barrel.kind == :keg
     and barrel.is_in_crypt()
-    and any wall in water.crypt.walls { is_over(wall, barrel) and top >= wall.arch }
+    and any wall in water.crypt.walls { is_over_wall(wall, barrel) and top >= wall.arch }
 }
 
 // Returns the wall under whose arch this barrel is pinned.

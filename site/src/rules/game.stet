@@ -1,5 +1,8 @@
 // A game in one crypt. It advances in fixed ticks, whose only input is whether the sluice is
 // open. Once in a game, the grates can be flushed between two of them.
+//
+// The claims write out 120 and 12, which are the owner's numbers, and don't name `bursting_strain`
+// or `flush_inches`. That's on purpose, so that a change to either constant fails the proof.
 import ./barrels { Barrel, Kind, Passage, are_in_line, is_pinned }
 import ./crypt { Crypt, Wall, bays, door_x, wall_thickness }
 import ./laws
@@ -61,6 +64,7 @@ pub fn Game.is_won(self) -> Bool {
 }
 
 pub fn Game.is_over(self) -> Bool {
+  // The 120 checks `bursting_strain`.
   claim result == not (@water.cistern > 0 and @barrels.any(it => it.x < door_x and it.strain < 120))
 
   not @has_barrels_left() or @water.cistern == 0
@@ -118,7 +122,7 @@ pub fn Game.tick(edit self, is_sluice_open: Bool) {
   claim old @is_over() or laws.drifts_when_free(@water, old @barrels, @barrels)
   claim old @is_over() or laws.strains_when_pinned(@water, old @barrels, @barrels)
 
-  // Only a keg bursts, and at exactly its 120th pinned tick.
+  // Only a keg bursts, and at exactly its 120th pinned tick. That number checks `bursting_strain`.
   claim every barrel in @barrels {
     barrel.is_burst() == (barrel.kind == :keg and barrel.strain == 120)
   }
@@ -148,7 +152,7 @@ pub fn Game.flush(edit self) {
   spec is_refused = old @has_flushed or old @is_over()
   claim if is_refused { identical(self, old self) } else { @has_flushed }
 
-  // A chamber with a grate falls twelve inches, or to dry.
+  // A chamber with a grate falls twelve inches, or to dry. Each 12 here checks `flush_inches`.
   claim is_refused or every chamber in @water.crypt.grates {
     @water.levels[chamber] == max((old @water.levels)[chamber] - 12, 0)
   }
@@ -161,10 +165,6 @@ pub fn Game.flush(edit self) {
 
   // Walls hold water back, just as in a tick. What's cut off from every grate stays where it is.
   claim laws.falls_only_by_grates(old @water, @water)
-  claim every i, level in old @water.levels {
-    pool = (old @water).pool_around(i)
-    @water.levels[i] == level or any grate in @water.crypt.grates { pool.has(grate) }
-  }
 
   // What leaves the crypt goes to the drain, and the cistern neither pays for it nor gains.
   claim @water.cistern == old @water.cistern and @water.drain >= old @water.drain

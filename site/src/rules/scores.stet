@@ -25,10 +25,6 @@ pub fn Score.stars(self) -> Int {
   claim 0 <= result <= 3
   claim every star in 1..=3 { (result >= star) == (@delivered * 3 >= @barrels * star) }
 
-  // Nobody has three with a barrel left behind, or any for delivering nothing.
-  claim (result == 3) == (@delivered >= @barrels)
-  claim if @delivered == 0 and @barrels > 0 { result == 0 }
-
   if @delivered >= @barrels { return 3 }
   if @delivered * 3 >= @barrels * 2 { return 2 }
   if @delivered * 3 >= @barrels { 1 } else { 0 }
