@@ -39,6 +39,15 @@ test "no two crypts share a name, since records are kept by it" {
   expect Set.of(all.map(level => level.name)).size == 12 and all.size == 12
 }
 
+test "any hold of five to ten seconds clears The Undercroft, as README.md tells a newcomer" {
+  for ticks in 5 * 60..=10 * 60 {
+    var game = Game(undercroft)
+    run_ticks(edit game, ticks, true)
+    run_seconds(edit game, 10, false)
+    expect game.is_won()
+  }
+}
+
 fn water_used(level: Level) -> Int { level.cistern - cellarer.play(level).water.cistern }
 
 fn tightest_gap(level: Level) -> Int {
